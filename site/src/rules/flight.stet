@@ -1,0 +1,84 @@
+// A jump, worked out from start to finish before it begins. The dotted preview and the jump itself
+// are the same value.
+import ./space { Vector, pixel }
+import ./street { Street, wok }
+import ./toss { Toss }
+
+pub const gravity = 16
+
+// How far from its middle a tray or the plate still makes a catch.
+pub const catching_reach = 54 * pixel
+
+// A jump that sinks to this height is below every tray.
+pub const road_level = 70 * pixel
+
+pub data Arc { from: Vector, velocity: Vector, start: Int }
+
+// Where the arc is, `age` ticks after its start.
+pub fn Arc.at(self, age: Int) -> Vector {
+  Vector {
+    x: @from.x + @velocity.x * age,
+    y: @from.y + @velocity.y * age - gravity / 2 * age * age,
+  }
+}
+
+pub type Ending = caught(tray: Int) | served | bumped | fell
+
+pub data Flight { arc: Arc, ticks: Int, ending: Ending }
+
+pub fn Flight.end(self) -> Vector { @arc.at(@ticks) }
+
+pub fn Arc.from_wok(toss: Toss, time: Int) -> Arc {
+  Arc { from: wok, velocity: toss.velocity(), start: time }
+}
+
+pub fn Arc.from_tray(street: Street, index: Int, toss: Toss, time: Int) -> Arc {
+  tray = street.trays[index]
+  Arc { from: tray.at(time), velocity: toss.velocity().plus(tray.motion(time)), start: time }
+}
+
+// Follows an arc to the first thing that it meets.
+pub fn follow(street: Street, arc: Arc) -> Flight {
+  claim result.arc == arc and result.ticks >= 1
+  claim ending_at(street, arc, result.ticks) == result.ending
+  claim every earlier in 1..result.ticks { ending_at(street, arc, earlier) is none }
+
+  var age = 1
+  loop {
+    if ending_at(street, arc, age) is some(ending) { return Flight { arc, ticks: age, ending } }
+    age += 1
+  }
+}
+
+// What the arc meets on the tick that brings it to `age`, with the traffic where it is by then.
+fn ending_at(street: Street, arc: Arc, age: Int) -> Ending? {
+  // Nothing is caught by a tray or a plate that isn't there at that moment.
+  claim if result is some(:caught(index)) {
+    0 <= index < street.trays.size
+      and (arc.at(age).x - street.trays[index].at(arc.start + age).x).abs() <= 54 * pixel
+      and arc.at(age).y <= street.trays[index].at(arc.start + age).y
+      and arc.at(age - 1).y > street.trays[index].at(arc.start + age - 1).y
+  }
+
+  claim if result is some(:served) {
+    (arc.at(age).x - street.plate.x).abs() <= 54 * pixel
+      and arc.at(age).y <= street.plate.y < arc.at(age - 1).y
+  }
+
+  (last, here) = (arc.at(age - 1), arc.at(age))
+  if is_at_or_under(here, street.plate) and last.y > street.plate.y { return :served }
+
+  time = arc.start + age
+  for index, tray in street.trays {
+    if is_at_or_under(here, tray.at(time)) and last.y > tray.at(time - 1).y {
+      return :caught(index)
+    }
+  }
+
+  if street.lanterns.any(lanterns => lanterns.covers(here)) { return :bumped }
+  if here.y <= road_level { :fell } else { none }
+}
+
+fn is_at_or_under(point: Vector, dish: Vector) -> Bool {
+  (point.x - dish.x).abs() <= catching_reach and point.y <= dish.y
+}

@@ -1,0 +1,18 @@
+// What a street has in it.
+import ./space { Vector, pixel, pixels }
+import ./traffic { Tray }
+
+// Every street begins at the same wok.
+pub const wok = pixels(190, 215)
+
+pub const lantern_size = 52 * pixel
+
+// A string of paper lanterns, one above another, which a jump has to go over or under.
+pub data Lanterns { bottom: Vector, count: Int }
+
+pub fn Lanterns.covers(self, point: Vector) -> Bool {
+  (point.x - @bottom.x).abs() <= lantern_size / 2
+    and @bottom.y <= point.y <= @bottom.y + @count * lantern_size
+}
+
+pub data Street { trays: List<Tray>, plate: Vector, lanterns: List<Lanterns> = [] }
