@@ -1,0 +1,122 @@
+// One visit to a street. The player can only aim and go, and the rest is the passing of time.
+import ./flight { Arc, Ending, Flight, follow }
+import ./space { Vector }
+import ./street { Street, wok }
+import ./toss { Toss }
+
+// How long the steam takes to carry a fallen tangle back to the wok.
+pub const return_ticks = 70
+
+pub type Place =
+  | in_wok
+  | flying(Flight)
+  | riding(tray: Int)
+  | returning(from: Vector, since: Int)
+  | on_plate
+
+pub type Game {
+  pub readonly street: Street,
+  pub readonly toss: Toss = Toss {},
+  pub readonly time: Int = 0,
+  pub readonly place: Place = :in_wok,
+}
+  claim match @place {
+    :flying(flight) => flight.arc.start <= @time < flight.arc.start + flight.ticks
+      and (if flight.ending is :caught(index) { 0 <= index < @street.trays.size })
+    :riding(index) => 0 <= index < @street.trays.size
+    :returning(_, since) => since <= @time < since + return_ticks
+    :in_wok | :on_plate => true
+  }
+
+pub fn Game.new(take street: Street) -> Game { Game { street } }
+
+// Where the morning glory is. On its way back to the wok, this is where its jump ended.
+pub fn Game.position(self) -> Vector {
+  match @place {
+    :in_wok => wok
+    :flying(flight) => flight.arc.at(@time - flight.arc.start)
+    :riding(index) => @street.trays[index].at(@time)
+    :returning(from, _) => from
+    :on_plate => @street.plate
+  }
+}
+
+// The toss can only be aimed from the wok.
+pub fn Game.aim(edit self, toss: Toss) {
+  claim identical(self, Game { ..old self, toss: @toss })
+  claim @toss == (if @place is :in_wok { toss } else { old @toss })
+
+  if @place is :in_wok { @toss = toss }
+}
+
+// The jump that going now would make.
+pub fn Game.preview(self) -> Flight? {
+  claim (result is not none) == (@place is :in_wok | :riding(_))
+  claim if result is some(flight) { flight.arc.from == @position() and flight.arc.start == @time }
+
+  // A jump is the first toss plus the motion of whatever it leaves.
+  claim if result is some(flight) and @place is :in_wok { flight.arc.velocity == @toss.velocity() }
+  claim if result is some(flight) and @place is :riding(index) {
+    (now, next) = (@street.trays[index].at(@time), @street.trays[index].at(@time + 1))
+    flight.arc.velocity.x == @toss.velocity().x + (next.x - now.x)
+      and flight.arc.velocity.y == @toss.velocity().y + (next.y - now.y)
+  }
+
+  match @place {
+    :in_wok => follow(@street, Arc.from_wok(@toss, @time))
+    :riding(index) => follow(@street, Arc.from_tray(@street, index, @toss, @time))
+    else => none
+  }
+}
+
+// Jumps, if there's anything to jump from.
+pub fn Game.go(edit self) {
+  claim identical(self, Game { ..old self, place: @place })
+  claim match (old self).preview() {
+    some(flight) => @place == :flying(flight)
+    none => @place == old @place
+  }
+
+  if @preview() is some(flight) { @place = :flying(flight) }
+}
+
+pub fn Game.tick(edit self) {
+  claim @time == old @time + 1 and @toss == old @toss and identical(@street, old @street)
+
+  // A jump keeps to its preview, tick by tick, and then ends as that said it would.
+  claim if old @place is :flying(flight) {
+    if @time < flight.arc.start + flight.ticks {
+      @place == old @place and @position() == flight.arc.at(@time - flight.arc.start)
+    } else {
+      match flight.ending {
+        :caught(index) => @place == :riding(index)
+        :served => @place == :on_plate
+        :bumped | :fell => @place == :returning(flight.end(), @time)
+      }
+    }
+  }
+
+  // A fall leads to the wok, and nothing but a jump ends a ride.
+  claim if old @place is :returning(_, since) {
+    @place == (if @time == since + return_ticks { Place.in_wok } else { old @place })
+  }
+
+  claim if old @place is :in_wok | :riding(_) | :on_plate { @place == old @place }
+
+  time = @time + 1
+  @place = match @place {
+    :flying(flight) if time == flight.arc.start + flight.ticks => place_after(flight)
+    :returning(_, since) if time == since + return_ticks => :in_wok
+    else => @place
+  }
+
+  @time = time
+}
+
+fn place_after(flight: Flight) -> Place {
+  match flight.ending {
+    :caught(index) => :riding(index)
+    :served => :on_plate
+    :bumped | :fell => :returning(flight.end(), flight.arc.start + flight.ticks)
+  }
+}

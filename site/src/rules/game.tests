@@ -1,0 +1,74 @@
+import ./space { pixels }
+import ./street { Lanterns }
+import ./traffic { Tray }
+
+// This toss stays up for 80 ticks, and covers 160 pixels on the level.
+const hop = Toss { reach: 16, height: 10 }
+
+fn two_hops() -> Game {
+  bystander = Tray { carrier: :bystander, home: pixels(350, 215) }
+  var game = Game(Street { trays: [bystander], plate: pixels(510, 215) })
+  game.aim(hop)
+  game
+}
+
+fn Game.wait(edit self, ticks: Int) {
+  for _ in 0..ticks { @tick() }
+}
+
+test "the same toss, twice over, reaches the plate" {
+  var game = two_hops()
+  game.go()
+  game.wait(80)
+  expect game.place == :riding(0)
+  game.wait(500)
+  game.go()
+  game.wait(40)
+  expect game.position() == pixels(430, 343)
+  game.wait(40)
+  expect game.place == :on_plate
+}
+
+test "neither aiming nor going again changes a jump that has begun" {
+  var game = two_hops()
+  game.go()
+  game.wait(30)
+  game.aim(Toss { reach: 30, height: 30 })
+  game.go()
+  game.wait(50)
+  game.aim(Toss { reach: 1, height: 1 })
+  expect game.place == :riding(0) and game.toss == hop
+}
+
+test "a fall returns to the wok, with the toss as it was" {
+  var game = two_hops()
+  game.aim(Toss { ..hop, reach: 1 })
+  game.go()
+  game.wait(99)
+  expect game.place is :returning(_, _)
+  game.wait(return_ticks)
+  expect game.place == :in_wok and game.toss == Toss { ..hop, reach: 1 }
+}
+
+test "every jump of a game passes through the points of its preview" (toss: Toss, waits: [u8; 4]) {
+  trays = [
+    Tray { carrier: :tuk_tuk, home: pixels(260, 200), lap: 192 },
+    Tray { carrier: :hoist, home: pixels(450, 150) },
+    Tray { carrier: :bicycle, home: pixels(640, 170) },
+  ]
+  lanterns = Lanterns { bottom: pixels(560, 400), count: 2 }
+  var game = Game(Street { trays, plate: pixels(700, 200), lanterns: [lanterns] })
+  game.aim(toss)
+  for ticks in waits {
+    game.wait(ticks)
+    flight = game.preview() else continue
+    game.go()
+    for age in 0..flight.ticks {
+      expect game.position() == flight.arc.at(age)
+      game.tick()
+    }
+
+    miss = game.position().minus(flight.end())
+    expect miss.x.abs() <= 5400 and miss.y.abs() <= 2000
+  }
+}
