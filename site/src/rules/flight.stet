@@ -1,7 +1,7 @@
 // A jump, worked out from start to finish before it begins. The dotted preview and the jump itself
 // are the same value.
 import ./space { Vector, pixel }
-import ./street { Street, wok }
+import ./street { Garnish, Street, wok }
 import ./toss { Toss }
 
 pub const gravity = 16
@@ -27,6 +27,14 @@ pub type Ending = caught(tray: Int) | served | bumped | fell
 pub data Flight { arc: Arc, ticks: Int, ending: Ending }
 
 pub fn Flight.end(self) -> Vector { @arc.at(@ticks) }
+
+pub fn Flight.gathers(self, garnish: Garnish) -> Bool {
+  for age in 1..=@ticks {
+    if garnish.is_near(@arc.at(age)) { return true }
+  }
+
+  false
+}
 
 pub fn Arc.from_wok(toss: Toss, time: Int) -> Arc {
   Arc { from: wok, velocity: toss.velocity(), start: time }

@@ -1,7 +1,7 @@
 // One visit to a street. The player can only aim and go, and the rest is the passing of time.
 import ./flight { Arc, Ending, Flight, follow }
 import ./space { Vector }
-import ./street { Street, wok }
+import ./street { Spice, Street, wok }
 import ./toss { Toss }
 
 // How long the steam takes to carry a fallen tangle back to the wok.
@@ -19,6 +19,9 @@ pub type Game {
   pub readonly toss: Toss = Toss {},
   pub readonly time: Int = 0,
   pub readonly place: Place = :in_wok,
+
+  // The spices that have been gathered since the toss.
+  pub readonly seasoning: List<Spice> = [],
 }
   claim match @place {
     :flying(flight) => flight.arc.start <= @time < flight.arc.start + flight.ticks
@@ -104,6 +107,10 @@ pub fn Game.tick(edit self) {
   claim if old @place is :in_wok | :riding(_) | :on_plate { @place == old @place }
 
   time = @time + 1
+  if @place is :flying(flight) {
+    gather(edit @seasoning, @street, flight.arc.at(time - flight.arc.start))
+  }
+
   @place = match @place {
     :flying(flight) if time == flight.arc.start + flight.ticks => place_after(flight)
     :returning(_, since) if time == since + return_ticks => :in_wok
@@ -111,6 +118,13 @@ pub fn Game.tick(edit self) {
   }
 
   @time = time
+  if @place is :in_wok { @seasoning.clear() }
+}
+
+fn gather(edit seasoning: List<Spice>, street: Street, point: Vector) {
+  for garnish in street.garnishes {
+    if garnish.is_near(point) and not seasoning.has(garnish.spice) { seasoning.push(garnish.spice) }
+  }
 }
 
 fn place_after(flight: Flight) -> Place {

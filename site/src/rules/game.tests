@@ -1,5 +1,5 @@
 import ./space { pixels }
-import ./street { Lanterns }
+import ./street { Garnish, Lanterns }
 import ./traffic { Tray }
 
 // This toss stays up for 80 ticks, and covers 160 pixels on the level.
@@ -7,7 +7,12 @@ const hop = Toss { reach: 16, height: 10 }
 
 fn two_hops() -> Game {
   bystander = Tray { carrier: :bystander, home: pixels(350, 215) }
-  var game = Game(Street { trays: [bystander], plate: pixels(510, 215) })
+  garnishes = [
+    Garnish { spice: :garlic, at: pixels(210, 300) },
+    Garnish { spice: :chilli, at: pixels(430, 379) },
+    Garnish { spice: :lime, at: pixels(430, 380) },
+  ]
+  var game = Game(Street { trays: [bystander], plate: pixels(510, 215), garnishes })
   game.aim(hop)
   game
 }
@@ -48,6 +53,28 @@ test "a fall returns to the wok, with the toss as it was" {
   expect game.place is :returning(_, _)
   game.wait(return_ticks)
   expect game.place == :in_wok and game.toss == Toss { ..hop, reach: 1 }
+}
+
+test "a spice is gathered once, by a jump that comes within 36 pixels of it" {
+  var game = two_hops()
+  game.go()
+  game.wait(80)
+  expect game.seasoning == [:garlic]
+  flight = game.preview() else panic("there's a jump from a tray")
+  expect game.street.garnishes.map(garnish => flight.gathers(garnish)) == [false, true, false]
+  game.go()
+  game.wait(200)
+  expect game.seasoning == [:garlic, :chilli]
+}
+
+test "spices are put back after a fall" {
+  var game = two_hops()
+  game.aim(Toss { ..hop, reach: 1 })
+  game.go()
+  game.wait(60)
+  expect game.seasoning == [:garlic]
+  game.wait(120)
+  expect game.place == :in_wok and game.seasoning.is_empty()
 }
 
 test "every jump of a game passes through the points of its preview" (toss: Toss, waits: [u8; 4]) {

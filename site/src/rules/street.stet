@@ -15,4 +15,21 @@ pub fn Lanterns.covers(self, point: Vector) -> Bool {
     and @bottom.y <= point.y <= @bottom.y + @count * lantern_size
 }
 
-pub data Street { trays: List<Tray>, plate: Vector, lanterns: List<Lanterns> = [] }
+pub type Spice = garlic | chilli | lime
+
+const gathering_reach = 36 * pixel
+
+// A spice that hangs in the air, for a jump to gather on its way past.
+pub data Garnish { spice: Spice, at: Vector }
+
+pub fn Garnish.is_near(self, point: Vector) -> Bool {
+  gap = point.minus(@at)
+  gap.x * gap.x + gap.y * gap.y <= gathering_reach * gathering_reach
+}
+
+pub data Street {
+  trays: List<Tray>,
+  plate: Vector,
+  lanterns: List<Lanterns> = [],
+  garnishes: List<Garnish> = [],
+}
