@@ -1,0 +1,45 @@
+// The evening's orders, each of which has a street to cross and a diner who is waiting.
+import ./recipe { Recipe }
+import ./street { Spice, Street }
+import ./streets
+import ./toss { Notch, Toss }
+
+pub table Order  | title: Str       | diner: Str                       | street: Street {
+  bus_stop_lane  | "Bus Stop Lane"  | "Auntie Noi"                     | streets.bus_stop_lane
+  bakers_hoist   | "Baker’s Hoist"  | "Mr. Lek, the baker"             | streets.bakers_hoist
+  bell_alley     | "Bell Alley"     | "Ploy, the piano tuner"          | streets.bell_alley
+  rush_hour      | "Rush Hour"      | "Inspector Chai"                 | streets.rush_hour
+  lantern_market | "Lantern Market" | "Madame Dao, who tells fortunes" | streets.lantern_market
+  skytrain_road  | "Skytrain Road"  | "Fah, the stargazer"             | streets.skytrain_road
+  builders_yard  | "Builders’ Yard" | "Big Somchai, the foreman"       | streets.builders_yard
+  grand_parade   | "Grand Parade"   | "The cook’s mother"              | streets.grand_parade
+}
+
+pub fn Order.number(self) -> Int { Int(self) + 1 }
+pub fn Order.next(self) -> Order? { Order.all.get(@number()) }
+
+// The cook's own way across each street.
+pub table recipe_for(order: Order) -> Recipe {
+  :bus_stop_lane  => recipe(16, 22, [127, 297])
+  :bakers_hoist   => recipe(17, 18, [95, 402, 518])
+  :bell_alley     => recipe(10, 22, [385, 566, 916])
+  :rush_hour      => recipe(15, 18, [224, 391, 500, 737, 1096, 1290])
+  :lantern_market => recipe(20, 8, [110, 304, 420, 524, 686])
+  :skytrain_road  => recipe(17, 21, [67, 418, 515, 693])
+  :builders_yard  => recipe(15, 18, [174, 300, 630, 927, 1114, 1219])
+  :grand_parade   => recipe(13, 22, [148, 299, 456, 609, 764, 1245])
+}
+
+fn recipe(reach: Notch, height: Notch, times: [Int]) -> Recipe {
+  Recipe { toss: Toss { reach, height }, times }
+}
+
+fn is_served_with_every_spice(order: Order) -> Bool {
+  game = recipe_for(order).play(order.street)
+  game.place == :on_plate and Spice.all.all(spice => game.seasoning.has(spice))
+}
+
+// The build plays every recipe to work this out.
+const servable = Order.all.filter(is_served_with_every_spice)
+
+pub proof fn every_street_can_be_crossed(order: Order) { claim servable.has(order) }
