@@ -1,0 +1,126 @@
+// The tiled scenery behind the game. Each layer is glazed once, and then slid past at its own pace.
+import browser
+import ./camera { Camera }
+import ./enamel { cream, ink }
+import ./mosaic { Mosaic }
+import ./pen { Pen }
+import ./point { Point, scatter }
+import ./sky
+import ./town
+import ../rules/menu { Order }
+
+pub const tile_size = 14.0
+
+// A tile is glazed at this many pixels, so that it stays sharp on a dense screen.
+const glazed_size = 22
+
+// `nearness` is 1 for a layer that moves with the street, and less for one that's further off.
+data Layer { mosaic: Mosaic, pattern: CanvasPattern, nearness: F64 }
+
+pub type Backdrop {
+  pub readonly order: Order,
+  stars: CanvasPattern,
+  layers: List<Layer>,
+  pavement: CanvasPattern,
+}
+
+pub fn Backdrop.new(order: Order) -> Backdrop {
+  dusk = F64(Int(order)) / F64(Order.all.size - 1)
+  var houses = town.shophouses(order.number(), dusk)
+  if order.number() == 1 { town.add_title(edit houses) }
+  layers = [
+    layer(sky.sunset(dusk), 0.2),
+    layer(sky.skyline(order.number(), dusk), 0.55),
+    layer(houses, 1.0),
+  ]
+
+  Backdrop { order, stars: glaze(sky.stars()), layers, pavement: glaze(town.pavement()) }
+}
+
+pub fn Backdrop.draw(self, pen: Pen, camera: Camera) {
+  sunset_top = @layers[0].top()
+  if camera.top() < sunset_top {
+    lay(pen, camera, @stars, 0.2, camera.top(), sunset_top + 1.0)
+  }
+
+  for layer in @layers {
+    lay(pen, camera, layer.pattern, layer.nearness, layer.top() + 1.0, 0.0)
+  }
+
+  lay(pen, camera, @pavement, 1.0, -1.0, camera.bottom())
+}
+
+fn layer(take mosaic: Mosaic, nearness: F64) -> Layer {
+  pattern = glaze(mosaic)
+  Layer { mosaic, pattern, nearness }
+}
+
+fn Layer.top(self) -> F64 { -F64(@mosaic.rows) * tile_size }
+
+// A distant layer seems to move slowly because it partly follows the camera.
+fn drift(camera: Camera, nearness: F64) -> F64 { camera.left() * (1.0 - nearness) }
+
+// Fills a band that's as wide as the screen.
+fn lay(pen: Pen, camera: Camera, pattern: CanvasPattern, nearness: F64, top: F64, bottom: F64) {
+  scale = tile_size / F64(glazed_size)
+  shift = drift(camera, nearness)
+  pen.at(Point(shift, 0.0), wide: scale, tall: scale, () => {
+    pen.context.fill_style = pattern
+    left = (camera.left() - shift) / scale
+    pen.context.fill_rect(left, top / scale, camera.width() / scale, (bottom - top) / scale)
+  })
+}
+
+fn glaze(mosaic: Mosaic) -> CanvasPattern {
+  (width, height) = (mosaic.columns * glazed_size, mosaic.rows * glazed_size)
+  sheet = blank_sheet(width, height)
+  for row in 0..mosaic.rows {
+    for column in 0..mosaic.columns {
+      color = mosaic.get(column, row) else continue
+
+      // No two tiles come out of the kiln quite the same.
+      firing = scatter(column + 31, row + 17) - 0.45
+      fired = if firing > 0.0 {
+        color.mixed(cream, firing * 0.16)
+      } else {
+        color.mixed(ink, -firing * 0.08)
+      }
+
+      sheet.fill_style = fired.css()
+      sheet.fill_rect(
+        column * glazed_size,
+        height - (row + 1) * glazed_size,
+        glazed_size,
+        glazed_size,
+      )
+    }
+  }
+
+  sheet.global_composite_operation = :source_atop
+  sheet.fill_style = gloss()
+  sheet.fill_rect(0, 0, width, height)
+  pattern_of(sheet)
+}
+
+// The grout, the highlight and the shadow that turn a square of color into a tile.
+fn gloss() -> CanvasPattern {
+  sheet = blank_sheet(glazed_size, glazed_size)
+  sheet.fill_style = "rgb(60 50 80 / 0.15)"
+  sheet.rect(0, 0, glazed_size, glazed_size)
+  sheet.round_rect(0.8, 0.8, F64(glazed_size) - 1.6, F64(glazed_size) - 1.6, 3.5)
+  sheet.fill(:evenodd)
+  sheet.stroke_style = "rgb(255 255 255 / 0.2)"
+  sheet.line_width = 2
+  sheet.line_cap = :round
+  sheet.stroke(Path2D("M3.5 12 V6 Q3.5 3.5 6 3.5 H15"))
+  pattern_of(sheet)
+}
+
+fn blank_sheet(width: Int, height: Int) -> OffscreenCanvasRenderingContext2D {
+  OffscreenCanvas(width, height).get_context("2d") else panic("a new canvas has a 2D context")
+}
+
+fn pattern_of(sheet: OffscreenCanvasRenderingContext2D) -> CanvasPattern {
+  sheet.create_pattern(sheet.canvas, "repeat")
+    else panic("a canvas is always ready to be a pattern")
+}

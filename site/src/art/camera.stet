@@ -1,0 +1,46 @@
+// Which part of the street is on the screen.
+import ./point { Point, in_pixels }
+import ../rules/street { Street }
+
+// However narrow the screen is, it shows this much of the street, which is room for a long jump.
+const least_width = 760.0
+const least_height = 700.0
+
+// `screen` is the canvas's size, and `scale` is how many of its pixels each of the street's takes.
+pub data Camera { screen: Point = Point(1.0, 1.0), middle: F64 = 0.0, scale: F64 = 1.0 }
+
+// Centers on `focus`, as nearly as it can without looking past the ends of the street.
+pub fn Camera.on(street: Street, screen: Point, focus: Point) -> Camera {
+  height = max(height_of(street), 70.0 - focus.y)
+  scale = min(screen.x / least_width, screen.y / height)
+  half = min(screen.x / scale, length_of(street)) / 2.0
+  Camera { screen, middle: focus.x.clamp(half, length_of(street) - half), scale }
+}
+
+pub fn Camera.on_all(street: Street, screen: Point) -> Camera {
+  scale = min(screen.x / length_of(street), screen.y / height_of(street))
+  Camera { screen, middle: length_of(street) / 2.0, scale }
+}
+
+// Glides part of the way to another view. If the screen has changed size, it goes straight there.
+pub fn Camera.toward(self, goal: Camera, share: F64) -> Camera {
+  if @screen != goal.screen { return goal }
+  middle = @middle + (goal.middle - @middle) * share
+  Camera { ..self, middle, scale: @scale + (goal.scale - @scale) * share }
+}
+
+pub fn Camera.width(self) -> F64 { @screen.x / @scale }
+pub fn Camera.height(self) -> F64 { @screen.y / @scale }
+pub fn Camera.left(self) -> F64 { @middle - @width() / 2.0 }
+pub fn Camera.top(self) -> F64 { @bottom() - @height() }
+
+// A tall screen gives some of its spare room to the pavement, and the rest to the sky.
+pub fn Camera.bottom(self) -> F64 { max(0.0, (@height() - 950.0) * 0.35) }
+
+// The restaurant takes up the room beyond the plate.
+fn length_of(street: Street) -> F64 { in_pixels(street.plate.x) + 340.0 }
+
+fn height_of(street: Street) -> F64 {
+  highest = street.garnishes.map(garnish => garnish.at.y).max() else 0
+  max(least_height, max(in_pixels(highest) + 110.0, in_pixels(street.plate.y) + 200.0))
+}
