@@ -1,0 +1,18 @@
+// Draws one frame, from the back to the front.
+import browser
+import ./backdrop { Backdrop }
+import ./carriers
+import ./pen { Pen }
+import ../scene { Scene }
+
+pub fn draw(context: CanvasRenderingContext2D, scene: Scene, backdrop: Backdrop) {
+  camera = scene.camera
+  scale = camera.scale * F64(context.canvas.width) / camera.screen.x
+  context.set_transform(scale, 0, 0, scale, -camera.left() * scale, -camera.top() * scale)
+  context.line_cap = :round
+  context.line_join = :round
+
+  pen = Pen { context }
+  backdrop.draw(pen, camera)
+  carriers.draw_all(pen, scene)
+}

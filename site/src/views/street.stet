@@ -1,0 +1,40 @@
+// The canvas, with its frame loop.
+import browser
+import ../art/backdrop { Backdrop }
+import ../art/picture
+import ../art/point { Point }
+import ../play
+
+// A hidden tab gets no frames, so a longer gap than this doesn't count.
+const longest_frame_ms = 100.0
+
+pub view StreetCanvas() {
+  <canvas
+    role="img"
+    aria-label="An evening street in enamel tiles"
+    on.mount={await animate(element)}
+  ></canvas>
+}
+
+fn animate(canvas: HTMLCanvasElement) {
+  context = canvas.get_context("2d") else return
+  var backdrop = Backdrop(play.scene.order)
+  var last_frame = await Window.next_frame()
+  loop {
+    now = await Window.next_frame()
+    play.advance(min(now - last_frame, longest_frame_ms) / 1000.0, fit(canvas))
+    last_frame = now
+    if backdrop.order != play.scene.order { backdrop = Backdrop(play.scene.order) }
+    picture.draw(context, play.scene, backdrop)
+  }
+}
+
+// Gives the canvas as many pixels as it covers, and returns its size on the page.
+fn fit(canvas: HTMLCanvasElement) -> Point {
+  size = Point(F64(max(canvas.client_width, 1)), F64(max(canvas.client_height, 1)))
+  dots = size * min(window.device_pixel_ratio, 2.0)
+  (width, height) = (dots.x.to_int_clamped(1, 8192), dots.y.to_int_clamped(1, 8192))
+  if canvas.width != width { canvas.width = width }
+  if canvas.height != height { canvas.height = height }
+  size
+}
