@@ -1,9 +1,14 @@
 // A game as it's shown. This turns seconds into ticks, and keeps what only matters to the eye.
+import math { pi }
 import ./art/camera { Camera }
 import ./art/point { Point, point_of }
-import ./rules/game { Game }
+import ./rules/game { Game, return_ticks }
 import ./rules/menu { Order }
 import ./rules/space { ticks_per_second }
+import ./rules/street { wok }
+
+// From whatever the morning glory is sitting on to its middle.
+const seat = Point(0.0, -16.0)
 
 pub type Scene {
   pub readonly order: Order,
@@ -12,6 +17,10 @@ pub type Scene {
   // How much of the next tick has gone by. Things are drawn that far on, so they move smoothly.
   pub readonly lag: F64 = 0.0,
   pub readonly camera: Camera = Camera {},
+
+  // When the morning glory came to its present place, and how far off center it landed.
+  arrival: Int = 0,
+  landing_offset: Point = Point {},
 }
 
 pub fn Scene.new(order: Order) -> Scene { Scene { order, game: Game(order.street) } }
@@ -20,7 +29,7 @@ pub fn Scene.advance(edit self, seconds: F64) {
   @lag += seconds * F64(ticks_per_second)
   while @lag >= 1.0 {
     @lag -= 1.0
-    @game.tick()
+    @tick()
   }
 }
 
@@ -32,4 +41,40 @@ pub fn Scene.move_camera(edit self, seconds: F64, screen: Point) {
 pub fn Scene.tray_point(self, index: Int) -> Point {
   tray = @game.street.trays[index]
   point_of(tray.at(@game.time)).toward(point_of(tray.at(@game.time + 1)), @lag)
+}
+
+// The time in ticks, for things that sway and flicker.
+pub fn Scene.clock(self) -> F64 { F64(@game.time) + @lag }
+
+pub fn Scene.ticks_in_place(self) -> F64 { @clock() - F64(@arrival) }
+
+// Where the middle of the morning glory is drawn.
+pub fn Scene.hero_point(self) -> Point {
+  age = @ticks_in_place()
+  sliding = seat + @landing_offset * (-age / 4.0).exp()
+  match @game.place {
+    :flying(flight) => {
+      next = flight.arc.at(@game.time + 1 - flight.arc.start)
+      point_of(@game.position()).toward(point_of(next), @lag)
+    }
+    :returning(from, _) => {
+      angle = pi * age / F64(return_ticks)
+      point_of(from).toward(point_of(wok) + seat, (1.0 - angle.cos()) / 2.0)
+        - Point(0.0, 190.0 * angle.sin())
+    }
+    :riding(index) => @tray_point(index) + sliding
+    :in_wok | :on_plate => point_of(@game.position()) + sliding
+  }
+}
+
+fn Scene.tick(edit self) {
+  before = @game.place
+  @game.tick()
+  if @game.place == before { return }
+
+  @arrival = @game.time
+  @landing_offset = match before {
+    :flying(flight) => point_of(flight.end().minus(@game.position()))
+    else => Point {}
+  }
 }

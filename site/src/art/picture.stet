@@ -2,7 +2,11 @@
 import browser
 import ./backdrop { Backdrop }
 import ./carriers
+import ./hangings
+import ./hero
+import ./kitchen
 import ./pen { Pen }
+import ./restaurant
 import ../scene { Scene }
 
 pub fn draw(context: CanvasRenderingContext2D, scene: Scene, backdrop: Backdrop) {
@@ -14,5 +18,9 @@ pub fn draw(context: CanvasRenderingContext2D, scene: Scene, backdrop: Backdrop)
 
   pen = Pen { context }
   backdrop.draw(pen, camera)
+  restaurant.draw(pen, scene)
   carriers.draw_all(pen, scene)
+  kitchen.draw(pen, scene)
+  hangings.draw(pen, scene)
+  hero.draw(pen, scene)
 }
