@@ -2,16 +2,162 @@
 
 @palette { color: #27626e }
 
+:root {
+  --ink: #2c3547;
+  --cream: #fff9e9;
+  --mint: #a5dcc3;
+  --teal: #27626e;
+  --rose: #f3aeb0;
+  --berry: #e05c78;
+  --butter: #fce5a3;
+  --gold: #f7c142;
+  --rim: 2px solid var(--ink);
+  --gloss: inset 0 3px 0 rgb(255 255 255 / 0.55), inset 0 -4px 0 rgb(44 53 71 / 0.12);
+  --radius: 12px;
+  --font-heading: "Iowan Old Style", "Palatino Linotype", Georgia, serif;
+}
+
 main {
   display: grid;
   grid-template: minmax(0, 1fr) auto / minmax(0, 1fr);
   height: 100dvh;
+  color: var(--ink);
+  background: var(--mint);
 }
 
-.stage { position: relative; }
+/* Buttons are enamel tiles, like everything else in the street. */
+button {
+  border: var(--rim);
+  color: var(--ink);
+  background: var(--cream);
+  box-shadow: var(--gloss);
+  font-weight: 600;
+  touch-action: manipulation;
+  user-select: none;
+}
 
-canvas {
+button:hover:enabled { filter: brightness(1.05); }
+
+/* The street */
+
+.stage {
+  position: relative;
+  overflow: hidden;
+}
+
+.stage > canvas {
   display: block;
   width: 100%;
   height: 100%;
+  cursor: pointer;
+  touch-action: none;
+  -webkit-tap-highlight-color: transparent;
+}
+
+.stage > canvas.aiming { cursor: move; }
+
+/* The dock. Its height doesn't depend on its words, so the street never jumps. */
+
+.dock {
+  display: grid;
+  grid-template: "status aim extras go" 4.5rem / minmax(0, 1fr) 15rem auto 12rem;
+  gap: 0.5rem 1.5rem;
+  align-items: center;
+  padding: 0.7rem 1.25rem;
+  border-top: 3px solid var(--ink);
+  background: var(--cream);
+}
+
+.dock p {
+  grid-area: status;
+  margin: 0;
+  font: 1.2rem / 1.25 var(--font-heading);
+}
+
+.aim {
+  grid-area: aim;
+  display: grid;
+  gap: 0.4rem;
+}
+
+.aim label {
+  grid-template-columns: 3rem minmax(0, 1fr) 1.2rem;
+  align-items: center;
+  font-weight: 600;
+}
+
+.aim input {
+  min-height: 1.6rem;
+  accent-color: var(--berry);
+}
+
+.notch {
+  text-align: end;
+  font-variant-numeric: tabular-nums;
+}
+
+.extras {
+  grid-area: extras;
+  display: grid;
+  gap: 0.3rem;
+}
+
+.extras button {
+  min-height: 2.1rem;
+  padding-block: 0;
+  justify-content: start;
+  background: var(--mint);
+}
+
+.go {
+  grid-area: go;
+  display: grid;
+  grid-template-rows: auto 1.2rem;
+  gap: 0;
+  align-content: center;
+  height: 100%;
+  border-radius: 16px;
+  background: var(--rose);
+}
+
+.go strong { font: 700 1.6rem / 1.1 var(--font-heading); }
+.go.ready { background: var(--gold); }
+
+@media (width < 1000px) {
+  .dock {
+    grid-template:
+      "status status status" 2.5rem
+      "aim extras go" 4.5rem / minmax(0, 1fr) auto 12rem;
+    padding: 0.4rem 0.8rem 0.7rem;
+  }
+
+  .dock p {
+    font-size: 1rem;
+    text-align: center;
+  }
+}
+
+@media (width < 600px) {
+  .dock {
+    grid-template:
+      "status status" 3.5rem
+      "aim aim" auto
+      "extras go" 5rem / auto minmax(0, 1fr);
+    column-gap: 0.6rem;
+  }
+
+  .extras { height: 100%; }
+}
+
+/* A phone on its side needs all the height that it can get for the street. */
+@media (height < 480px) and (width >= 600px) {
+  .dock {
+    grid-template: "status aim extras go" 4rem / minmax(0, 1fr) 9rem auto 9.5rem;
+    column-gap: 0.7rem;
+    padding: 0.3rem 0.8rem;
+  }
+
+  .dock p { font-size: 0.8rem; }
+  .extras button { min-height: 1.8rem; }
+  .go { padding-inline: 0; }
 }

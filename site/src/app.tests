@@ -1,9 +1,89 @@
-import test_tabs { css, open_tab, wait }
+import test_tabs { becomes_true, wait }
+import ./helpers { aim, canvas, forecast, jump_to, open_game, status }
 
-test "the street is painted from edge to edge" with test_tabs {
-  tab = open_tab("/")
-  wait(100ms)
-  box = tab.bounding_box(css("canvas"))
-  expect tab.color_at(css("canvas"), 2.0, 2.0).a == 255
-  expect tab.color_at(css("canvas"), box.width - 2.0, box.height - 2.0).a == 255
+with test_tabs
+
+test "the street is painted from edge to edge" {
+  tab = open_game()
+  box = tab.bounding_box(canvas())
+  expect tab.color_at(canvas(), 2.0, 2.0).a == 255
+  expect tab.color_at(canvas(), box.width - 2.0, box.height - 2.0).a == 255
+}
+
+test "the first street is crossed by bus, without touching the aim" {
+  tab = open_game()
+  jump_to(tab, "bus")
+  expect status(tab).starts_with("A bus stretches your jump long.")
+  jump_to(tab, "plate!")
+  expect status(tab) == "The waiter catches you without looking."
+}
+
+test "the arrow keys and the sliders aim, within the cook's limits" {
+  tab = open_game()
+  for key in ["up", "up", "down", "left", "left", "left", "right"] { tab.press(key) }
+  expect aim(tab) == ["13", "16"]
+  tab.type("Reach", "29")
+  tab.focus("Toss")
+  for _ in 0..3 { tab.press("right") }
+  expect aim(tab) == ["30", "16"]
+  tab.press_in("Height", "left")
+  expect aim(tab) == ["30", "15"]
+}
+
+test "a drag aims without tossing, and a tap tosses without aiming" {
+  tab = open_game()
+  tab.point_at(canvas(), 300.0, 200.0)
+  tab.pointer_down()
+  tab.point_at(canvas(), 330.0, 140.0)
+  tab.pointer_up()
+  tab.point_at(canvas(), 400.0, 200.0)
+  expect aim(tab) == ["20", "25"] and tab.is_visible("Toss")
+
+  tab.pointer_down()
+  tab.point_at(canvas(), 405.0, 200.0)
+  tab.pointer_up()
+  expect aim(tab) == ["20", "25"] and status(tab) == "Wheee!"
+}
+
+test "neither an interrupted touch nor a second finger tosses" {
+  tab = open_game()
+  tab.finger_down(canvas(), 300.0, 200.0)
+  tab.cancel_touch()
+  tab.finger_down(canvas(), 300.0, 200.0)
+  tab.finger_down(canvas(), 500.0, 200.0, finger: 2)
+  tab.finger_up(finger: 2)
+  tab.finger_move(canvas(), 270.0, 200.0)
+  tab.finger_up()
+  expect aim(tab) == ["10", "15"] and tab.is_visible("Toss")
+}
+
+test "the aim is locked after the toss, until you go back to the wok" {
+  tab = open_game()
+  expect tab.is_disabled("Back to the wok")
+  jump_to(tab, "bus")
+  tab.press("up")
+  expect aim(tab) == ["15", "15"] and tab.is_disabled("Height")
+  tab.click("Back to the wok")
+  wait(1.5s)
+  tab.press("up")
+  expect aim(tab) == ["15", "16"]
+}
+
+test "a miss returns to the wok, with the aim as it was" {
+  tab = open_game()
+  tab.type("Reach", "1")
+  expect forecast(tab) == "misses"
+  if each(true, false) { tab.click("Toss") } else { tab.press_in("Toss", "enter") }
+  expect becomes_true(3s, () => status(tab).starts_with("No harm done."))
+  wait(1.5s)
+  expect tab.is_visible("Toss") and aim(tab) == ["1", "15"]
+}
+
+test "a key that's held down doesn't jump again on landing" {
+  tab = open_game()
+  expect becomes_true(10s, () => forecast(tab) == "lands on the bus")
+  tab.key_down("space")
+  wait(2s)
+  tab.key_repeat("space")
+  expect status(tab).starts_with("A bus")
 }

@@ -1,10 +1,67 @@
 // The page's state, and everything that the player can do to it.
 import ./art/point { Point }
+import ./rules/toss { Toss }
 import ./scene { Scene }
 
+// How far the pointer is dragged to change the aim by a notch.
+const drag_per_notch = 6.0
+
+// A press that moves less than this is a tap.
+const tap_slack = 8.0
+
+// A press on the street that began in the wok. It aims if it moves, and tosses if it doesn't.
+data Press { pointer: Int, from: Point, toss: Toss, has_moved: Bool = false }
+
 pub var scene = Scene(:bus_stop_lane)
+var press: Press? = none
+
+pub live is_in_wok = @scene.game.place is :in_wok
+pub live is_riding = @scene.game.place is :riding(_)
 
 pub fn advance(seconds: F64, screen: Point) {
   @scene.advance(seconds)
   @scene.move_camera(seconds, screen)
 }
+
+pub fn aim(toss: Toss) { @scene.aim(toss) }
+
+pub fn nudge(reach: Int, height: Int) {
+  toss = @scene.game.toss
+  aim(Toss.nearest(toss.reach + reach, toss.height + height))
+}
+
+pub fn go() {
+  @press = none
+  @scene.go()
+}
+
+pub fn give_up() { @scene.give_up() }
+
+pub fn begin_press(pointer: Int, at: Point) {
+  // A second finger that brushes the screen doesn't interrupt the one that's aiming.
+  if @press is some(held) and held.pointer != pointer { return }
+  if @is_in_wok { @press = Press { pointer, from: at, toss: @scene.game.toss } } else { go() }
+}
+
+pub fn move_press(pointer: Int, to: Point) {
+  held = @press else return
+  moved = to - held.from
+  if held.pointer != pointer or (not held.has_moved and moved.x.hypot(moved.y) < tap_slack) {
+    return
+  }
+
+  @press = Press { ..held, has_moved: true }
+  aim(Toss.nearest(held.toss.reach + notches_in(moved.x), held.toss.height - notches_in(moved.y)))
+}
+
+pub fn end_press(pointer: Int) {
+  held = @press else return
+  if held.pointer != pointer { return }
+
+  @press = none
+  if not held.has_moved { go() }
+}
+
+pub fn cancel_press() { @press = none }
+
+fn notches_in(distance: F64) -> Int { (distance / drag_per_notch).round().to_int_clamped(-99, 99) }

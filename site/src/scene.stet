@@ -2,10 +2,11 @@
 import math { pi }
 import ./art/camera { Camera }
 import ./art/point { Point, point_of }
-import ./rules/game { Game, return_ticks }
+import ./rules/game { Game, Place, return_ticks }
 import ./rules/menu { Order }
 import ./rules/space { ticks_per_second }
 import ./rules/street { wok }
+import ./rules/toss { Toss }
 
 // From whatever the morning glory is sitting on to its middle.
 const seat = Point(0.0, -16.0)
@@ -25,16 +26,32 @@ pub type Scene {
 
 pub fn Scene.new(order: Order) -> Scene { Scene { order, game: Game(order.street) } }
 
+pub fn Scene.aim(edit self, toss: Toss) { @game.aim(toss) }
+
+pub fn Scene.go(edit self) {
+  before = @game.place
+  @game.go()
+  @note_move(before)
+}
+
+pub fn Scene.give_up(edit self) {
+  before = @game.place
+  @game.give_up()
+  @note_move(before)
+}
+
 pub fn Scene.advance(edit self, seconds: F64) {
   @lag += seconds * F64(ticks_per_second)
   while @lag >= 1.0 {
     @lag -= 1.0
-    @tick()
+    before = @game.place
+    @game.tick()
+    @note_move(before)
   }
 }
 
 pub fn Scene.move_camera(edit self, seconds: F64, screen: Point) {
-  goal = Camera.on(@game.street, screen, point_of(@game.position()))
+  goal = Camera.on(@game.street, screen, @focus())
   @camera = @camera.toward(goal, 1.0 - (-3.0 * seconds).exp())
 }
 
@@ -67,9 +84,19 @@ pub fn Scene.hero_point(self) -> Point {
   }
 }
 
-fn Scene.tick(edit self) {
-  before = @game.place
-  @game.tick()
+// The camera looks along the next jump, so that there's time to see where it leads.
+fn Scene.focus(self) -> Point {
+  hero = @hero_point()
+  ahead = match @game.place {
+    :flying(flight) => point_of(flight.end()).toward(hero, 0.4).x
+    :on_plate => hero.x + 140.0
+    else => @game.preview().map(flight => point_of(flight.arc.at(40)).x) else hero.x
+  }
+
+  Point(ahead + 70.0, hero.y)
+}
+
+fn Scene.note_move(edit self, before: Place) {
   if @game.place == before { return }
 
   @arrival = @game.time

@@ -6,6 +6,7 @@ import ./hangings
 import ./hero
 import ./kitchen
 import ./pen { Pen }
+import ./preview
 import ./restaurant
 import ../scene { Scene }
 
@@ -22,5 +23,6 @@ pub fn draw(context: CanvasRenderingContext2D, scene: Scene, backdrop: Backdrop)
   carriers.draw_all(pen, scene)
   kitchen.draw(pen, scene)
   hangings.draw(pen, scene)
+  preview.draw(pen, scene.game)
   hero.draw(pen, scene)
 }

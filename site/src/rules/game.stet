@@ -83,6 +83,14 @@ pub fn Game.go(edit self) {
   if @preview() is some(flight) { @place = :flying(flight) }
 }
 
+// Slips off a tray, to try another toss. A jump that has begun can't be given up.
+pub fn Game.give_up(edit self) {
+  claim identical(self, Game { ..old self, place: @place })
+  claim if old @place is :riding(_) { @place is :returning(_, _) } else { @place == old @place }
+
+  if @place is :riding(_) { @place = :returning(@position(), @time) }
+}
+
 pub fn Game.tick(edit self) {
   claim @time == old @time + 1 and @toss == old @toss and identical(@street, old @street)
 

@@ -8,8 +8,8 @@ pub type Notch = Int where 1 <= it <= notches
 pub data Toss { reach: Notch = 15, height: Notch = 15 }
 
 // The velocity that notch 0 would have, and what each notch adds to it.
-pub const weakest = Vector { x: 40, y: 520 }
-pub const per_notch = Vector { x: 10, y: 12 }
+const weakest = Vector { x: 40, y: 520 }
+const per_notch = Vector { x: 10, y: 12 }
 
 pub fn Toss.velocity(self) -> Vector {
   Vector { x: weakest.x + per_notch.x * @reach, y: weakest.y + per_notch.y * @height }

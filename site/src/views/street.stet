@@ -1,4 +1,4 @@
-// The canvas, with its frame loop.
+// The canvas, with its frame loop and its pointer.
 import browser
 import ../art/backdrop { Backdrop }
 import ../art/picture
@@ -12,6 +12,11 @@ pub view StreetCanvas() {
   <canvas
     role="img"
     aria-label="An evening street in enamel tiles"
+    class.aiming={play.is_in_wok}
+    on.pointerdown={if event.button == 0 { play.begin_press(event.id, Point(event.x, event.y)) }}
+    on.pointermove={play.move_press(event.id, Point(event.x, event.y))}
+    on.pointerup={play.end_press(event.id)}
+    on.pointercancel={play.cancel_press()}
     on.mount={await animate(element)}
   ></canvas>
 }

@@ -1,0 +1,25 @@
+// Steps that the page tests share.
+import test_tabs { BrowserTab, becomes_true, css, open_blank_tab, role, wait }
+
+pub fn canvas() -> Text { css(".stage > canvas") }
+
+// Ten frames a second is the least at which the street keeps its full speed.
+pub fn open_game(width: Int = 800, height: Int = 560) -> BrowserTab {
+  tab = open_blank_tab()
+  tab.resize(width, height)
+  tab.set_frame_rate(10)
+  tab.visit("/")
+  wait(300ms)
+  tab
+}
+
+pub fn status(tab: BrowserTab) -> Text { tab.texts(css(".dock [role=status]")).join("") }
+pub fn forecast(tab: BrowserTab) -> Text { tab.texts(css("#forecast")).join("") }
+pub fn aim(tab: BrowserTab) -> List<Text> { [tab.value("Reach"), tab.value("Height")] }
+
+// Plays as a person does, by waiting until the preview lands somewhere and then pressing Space.
+pub fn jump_to(tab: BrowserTab, landing: Str) {
+  expect becomes_true(30s, () => forecast(tab) == "lands on the {landing}")
+  tab.press("space")
+  expect becomes_true(3s, () => status(tab) != "Wheee!")
+}

@@ -1,0 +1,27 @@
+import widgets/shortcuts { Command }
+import ./play
+
+pub type Wish = go | higher | lower | further | nearer | give_up
+
+pub const commands: List<Command<Wish>> = [
+  Command { id: Wish.go, label: "Toss or jump", keys: "space" },
+  Command { id: Wish.higher, label: "Aim higher", keys: "up" },
+  Command { id: Wish.lower, label: "Aim lower", keys: "down" },
+  Command { id: Wish.further, label: "Aim further", keys: "right" },
+  Command { id: Wish.nearer, label: "Aim nearer", keys: "left" },
+  Command { id: Wish.give_up, label: "Back to the wok", keys: "r" },
+]
+
+pub fn run(wish: Wish, event: KeyEvent) {
+  match wish {
+    :higher => play.nudge(0, 1)
+    :lower => play.nudge(0, -1)
+    :further => play.nudge(1, 0)
+    :nearer => play.nudge(-1, 0)
+
+    // Only aiming repeats. Otherwise a key that was still down would jump again on landing.
+    _ if event.repeat => return
+    :go => play.go()
+    :give_up => play.give_up()
+  }
+}
