@@ -56,6 +56,110 @@ button:hover:enabled { filter: brightness(1.05); }
 
 .stage > canvas.aiming { cursor: move; }
 
+.top {
+  position: absolute;
+  inset: 0.75rem 0.75rem auto;
+  display: flex;
+  gap: 0.5rem;
+  align-items: start;
+  justify-content: space-between;
+  pointer-events: none;
+}
+
+.sign {
+  padding: 0.5rem 1.1rem;
+  border: var(--rim);
+  border-radius: 14px;
+  color: var(--cream);
+  background: var(--teal);
+  box-shadow: inset 0 0 0 2px var(--teal), inset 0 0 0 4px var(--cream);
+}
+
+.sign h2 { font-size: 1.2rem; }
+.sign p { font-size: 0.8rem; }
+
+.tools {
+  display: flex;
+  gap: 0.4rem;
+  pointer-events: auto;
+}
+
+.tools [aria-pressed="true"] { background: var(--gold); }
+
+/* The diner's card, and the dialogs */
+
+.served, dialog {
+  border: 3px solid var(--ink);
+  border-radius: 22px;
+  color: var(--ink);
+  background: var(--cream);
+  box-shadow: inset 0 0 0 5px var(--cream), inset 0 0 0 8px var(--rose), 0 12px 40px rgb(44 53 71 / 0.35);
+}
+
+.served {
+  position: absolute;
+  inset: 0 30% 0 0;
+  display: grid;
+  gap: 0.6rem;
+  justify-items: center;
+  width: min(26rem, 100% - 1.5rem);
+  height: fit-content;
+  max-height: 100%;
+  margin: auto;
+  padding: 1.5rem;
+  overflow: auto;
+  text-align: center;
+  animation: arrive 400ms ease-out;
+}
+
+@keyframes arrive { from { opacity: 0; translate: 0 1rem; } }
+
+.served h2, dialog h2 { font-size: 1.7rem; }
+.served .stars { font-size: 2rem; }
+.onward { background: var(--gold); }
+
+.thanks {
+  margin-block: 0.3rem;
+  font: italic 1.2rem / 1.3 var(--font-heading);
+}
+
+.thanks cite {
+  display: block;
+  font: 0.85rem / 2 var(--font-sans);
+}
+
+.stars, .stars span { display: inline-flex; }
+.stars svg { width: 1em; height: 1em; }
+.stars .won svg { fill: var(--gold); }
+
+.orders {
+  display: grid;
+  grid-template-columns: repeat(auto-fit, minmax(11rem, 1fr));
+  gap: 0.5rem;
+}
+
+.orders button {
+  display: grid;
+  gap: 0.15rem;
+  justify-content: start;
+  justify-items: start;
+  height: auto;
+  padding: 0.65rem 0.9rem;
+  background: var(--mint);
+}
+
+.orders button:nth-child(3n + 2) { background: var(--rose); }
+.orders button:nth-child(3n) { background: var(--butter); }
+.orders [aria-current="true"] { box-shadow: inset 0 0 0 2px var(--ink); }
+.orders strong { font: 700 1.05rem var(--font-heading); }
+
+.orders button > span {
+  display: flex;
+  gap: 0.4rem;
+  align-items: center;
+  font-weight: 400;
+}
+
 /* The dock. Its height doesn't depend on its words, so the street never jumps. */
 
 .dock {
@@ -147,6 +251,11 @@ button:hover:enabled { filter: brightness(1.05); }
   }
 
   .extras { height: 100%; }
+  .sign { padding-inline: 0.8rem; }
+  .sign h2 { font-size: 1.05rem; }
+  .sign p { font-size: 0.7rem; }
+  .tools { gap: 0.2rem; }
+  .served { inset: 0.5rem 0 auto; gap: 0.3rem; padding: 1.1rem; }
 }
 
 /* A phone on its side needs all the height that it can get for the street. */
@@ -160,4 +269,7 @@ button:hover:enabled { filter: brightness(1.05); }
   .dock p { font-size: 0.8rem; }
   .extras button { min-height: 1.8rem; }
   .go { padding-inline: 0; }
+  .served { gap: 0.1rem; padding: 0.9rem; }
+  .served h2, .served .stars { font-size: 1.3rem; }
+  .thanks { font-size: 1rem; }
 }

@@ -1,6 +1,10 @@
 import widgets/shortcuts
+import widgets/tooltips
 import ./keys
+import ./play
 import ./views/dock { Dock }
+import ./views/orders { ServedCard, StreetList }
+import ./views/sign { Sign }
 import ./views/street { StreetCanvas }
 
 view Page() {
@@ -12,7 +16,14 @@ view Page() {
       if @listener.press(event, keys.commands) is some(command) { keys.run(command, event) }
     }
   >
-    <div class="stage"><StreetCanvas/></div>
+    <h1 class="sr-only">"One Toss to Supper"</h1>
+    <div class="stage">
+      <StreetCanvas/>
+      <Sign/>
+      if play.is_served { <ServedCard/> }
+    </div>
     <Dock/>
+    if play.panel is some(:streets) { <StreetList/> }
+    <tooltips.Tooltips/>
   </main>
 }

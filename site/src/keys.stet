@@ -1,16 +1,21 @@
 import widgets/shortcuts { Command }
 import ./play
 
-pub type Wish = go | higher | lower | further | nearer | give_up
+pub type Wish = go | higher | lower | further | nearer | give_up | look | streets
 
-pub const commands: List<Command<Wish>> = [
+pub const all_commands: List<Command<Wish>> = [
   Command { id: Wish.go, label: "Toss or jump", keys: "space" },
   Command { id: Wish.higher, label: "Aim higher", keys: "up" },
   Command { id: Wish.lower, label: "Aim lower", keys: "down" },
   Command { id: Wish.further, label: "Aim further", keys: "right" },
   Command { id: Wish.nearer, label: "Aim nearer", keys: "left" },
   Command { id: Wish.give_up, label: "Back to the wok", keys: "r" },
+  Command { id: Wish.look, label: "See the whole street", keys: "z" },
+  Command { id: Wish.streets, label: "Choose a street", keys: "s" },
 ]
+
+// Once supper is served, Space is left to press the card's button.
+pub live commands = all_commands.filter(command => command.id != :go or not play.is_served)
 
 pub fn run(wish: Wish, event: KeyEvent) {
   match wish {
@@ -23,5 +28,7 @@ pub fn run(wish: Wish, event: KeyEvent) {
     _ if event.repeat => return
     :go => play.go()
     :give_up => play.give_up()
+    :look => play.toggle_view()
+    :streets => play.open(:streets)
   }
 }

@@ -1,5 +1,8 @@
 // The page's state, and everything that the player can do to it.
+import storage
 import ./art/point { Point }
+import ./rules/menu { Order }
+import ./rules/progress { Progress }
 import ./rules/toss { Toss }
 import ./scene { Scene }
 
@@ -12,16 +15,50 @@ const tap_slack = 8.0
 // A press on the street that began in the wok. It aims if it moves, and tosses if it doesn't.
 data Press { pointer: Int, from: Point, toss: Toss, has_moved: Bool = false }
 
-pub var scene = Scene(:bus_stop_lane)
+// The catch is left on the screen for this many ticks before the diner speaks.
+const serving_ticks = 50.0
+
+pub type Panel = streets | help
+
+live saved = storage.slot("progress", Progress {})
+pub live progress = @saved.value
+
+pub var scene = Scene(@progress.first_waiting() else Order.bus_stop_lane)
+pub var panel: Panel? = none
+pub var shows_all = false
 var press: Press? = none
 
 pub live is_in_wok = @scene.game.place is :in_wok
 pub live is_riding = @scene.game.place is :riding(_)
+pub live is_served = @scene.game.place is :on_plate and @scene.ticks_in_place() > serving_ticks
 
 pub fn advance(seconds: F64, screen: Point) {
-  @scene.advance(seconds)
-  @scene.move_camera(seconds, screen)
+  was_on_plate = @scene.game.place is :on_plate
+
+  // The street waits while a dialog covers it.
+  if @panel is none { @scene.advance(seconds) }
+  @scene.move_camera(seconds, screen, shows_all: @shows_all)
+  if @scene.game.place is :on_plate and not was_on_plate {
+    (order, spices) = (@scene.order, @scene.game.seasoning.size)
+    @saved.change(it => it.record(order, spices))
+  }
 }
+
+pub fn visit(order: Order) {
+  @scene = Scene(order)
+  @panel = none
+  @press = none
+}
+
+pub fn cook_again() {
+  toss = @scene.game.toss
+  visit(@scene.order)
+  aim(toss)
+}
+
+pub fn open(wanted: Panel) { @panel = wanted }
+pub fn close_panel() { @panel = none }
+pub fn toggle_view() { @shows_all = not @shows_all }
 
 pub fn aim(toss: Toss) { @scene.aim(toss) }
 

@@ -11,6 +11,8 @@ import ./rules/toss { Toss }
 // From whatever the morning glory is sitting on to its middle.
 const seat = Point(0.0, -16.0)
 
+const opening_ticks = 130
+
 pub type Scene {
   pub readonly order: Order,
   pub readonly game: Game,
@@ -50,8 +52,15 @@ pub fn Scene.advance(edit self, seconds: F64) {
   }
 }
 
-pub fn Scene.move_camera(edit self, seconds: F64, screen: Point) {
-  goal = Camera.on(@game.street, screen, @focus())
+pub fn Scene.move_camera(edit self, seconds: F64, screen: Point, shows_all: Bool = false) {
+  // A street opens with a look at all of it, so that the player knows where the plate is.
+  is_opening = @game.place is :in_wok and @game.time < opening_ticks
+  goal = if shows_all or is_opening {
+    Camera.on_all(@game.street, screen)
+  } else {
+    Camera.on(@game.street, screen, @focus())
+  }
+
   @camera = @camera.toward(goal, 1.0 - (-3.0 * seconds).exp())
 }
 

@@ -1,6 +1,8 @@
 // What the page says to the player.
 import ./rules/game { Game }
 import ./rules/menu { Order }
+import ./rules/progress { Progress }
+import ./rules/street { Spice }
 import ./rules/traffic { Carrier }
 
 // What's happening, and what to do about it.
@@ -22,6 +24,31 @@ pub fn forecast(game: Game) -> Text? {
     :bumped => "bumps a lantern"
     :fell => "misses"
   }
+}
+
+pub fn dish(seasoning: [Spice]) -> Text {
+  match seasoning {
+    [] => "Morning glory, perfectly plain."
+    [only] => "Morning glory with {only.name}."
+    [first, second] => "Morning glory with {first.name} and {second.name}."
+    else => "Morning glory with garlic, chilli and lime. Perfect!"
+  }
+}
+
+pub fn tally(progress: Progress) -> Text {
+  orders = Order.all.size
+  "{progress.served_count()} of {orders} suppers served, with {progress.spice_count()} of {orders * Spice.all.size} spices."
+}
+
+pub table thanks(order: Order) -> Str {
+  :bus_stop_lane  => "That’s the first thing to arrive on time by that bus."
+  :bakers_hoist   => "I have always admired a good rise."
+  :bell_alley     => "It came in backward, but perfectly in tune."
+  :rush_hour      => "I counted six traffic offenses. I shall eat the evidence."
+  :lantern_market => "I foresaw a short, green stranger."
+  :skytrain_road  => "I thought I’d found a comet. This is much better."
+  :builders_yard  => "Sound stems, and a level landing. Who built this?"
+  :grand_parade   => "Not bad. In my day, we did it without the bus."
 }
 
 table name_of(carrier: Carrier) -> Str {

@@ -1,0 +1,27 @@
+// Which suppers have been served. This is what the browser keeps between visits.
+import json { Json }
+import ./menu { Order }
+
+pub type SpiceCount = Int where 0 <= it <= 3
+
+// The most spices that each order has arrived with, by the order's name.
+pub data Progress { spices: Map<Text, SpiceCount> = Map() }
+pub Progress is Json
+
+// This is none for an order that hasn't been served.
+pub fn Progress.best(self, order: Order) -> SpiceCount? { @spices.get(order.name) }
+
+pub fn Progress.record(edit self, order: Order, spices: SpiceCount) {
+  // A plainer supper never replaces a better one, and no other street's record changes.
+  claim @best(order) == max(spices, (old self).best(order) else 0)
+  claim every other: Order { other == order or @best(other) == (old self).best(other) }
+
+  @spices[order.name] = max(spices, @best(order) else 0)
+}
+
+pub fn Progress.first_waiting(self) -> Order? {
+  Order.all.first_where(order => @best(order) is none)
+}
+
+pub fn Progress.served_count(self) -> Int { Order.all.count(order => @best(order) is not none) }
+pub fn Progress.spice_count(self) -> Int { Order.all.sum(order => Int(@best(order) else 0)) }

@@ -1,0 +1,86 @@
+import test_tabs { BrowserTab, becomes_true, css, wait }
+import ../helpers { aim, forecast, jump_to, open_game, status }
+
+with test_tabs
+
+fn cross_by_bus(tab: BrowserTab) {
+  jump_to(tab, "bus")
+  jump_to(tab, "plate!")
+  wait(1.2s)
+}
+
+fn open_with_progress(saved: Str) -> BrowserTab {
+  tab = open_game()
+  tab.store(:local, "progress", saved)
+  tab.reload()
+  wait(300ms)
+  tab
+}
+
+test "a supper is described, remembered, and followed by the next street" {
+  tab = open_game()
+  tab.type("Reach", "16")
+  tab.type("Height", "22")
+  jump_to(tab, "bus")
+  expect tab.texts(css(".sign p")) == ["Street 1 of 8 · 1 of 3 spices"]
+
+  // The first chance to reach the plate comes down short of the lime, so this waits a moment more.
+  expect becomes_true(30s, () => forecast(tab) == "lands on the plate!")
+  wait(200ms)
+  jump_to(tab, "plate!")
+  wait(1.2s)
+  expect tab.texts(css(".dish")) == ["Morning glory with garlic, chilli and lime. Perfect!"]
+  expect tab.count(css(".served .won")) == 3
+  tab.press("space")
+  expect tab.texts(css(".sign > *")) == ["Baker’s Hoist", "Street 2 of 8 · 0 of 3 spices"]
+  expect tab.is_visible("Toss")
+
+  tab.reload()
+  expect tab.texts(css(".sign h2")) == ["Baker’s Hoist"]
+  tab.click("Streets")
+  expect tab.texts(css(".tally")) == ["1 of 8 suppers served, with 3 of 24 spices."]
+}
+
+test "cooking again keeps the aim, and a plainer supper keeps the record" {
+  tab = open_with_progress(`{"spices": {"bus_stop_lane": 2, "bell_alley": 0, "rush_hour": 3}}`)
+  tab.press("s")
+  tab.click("Go to Bus Stop Lane")
+  tab.type("Reach", "20")
+  tab.type("Height", "3")
+  cross_by_bus(tab)
+  expect tab.texts(css(".dish")) == ["Morning glory, perfectly plain."]
+  tab.click("Cook it again")
+  expect aim(tab) == ["20", "3"] and tab.is_visible("Toss")
+
+  tab.click("Streets")
+  expect tab.texts(css(".tally")) == ["3 of 8 suppers served, with 5 of 24 spices."]
+  expect tab.texts(css(".orders button > span"))[..4]
+    == ["Served, 2 of 3", "Still hungry", "Served, 0 of 3", "Served, 3 of 3"]
+}
+
+test "progress that can't be read starts the evening afresh" {
+  tab = open_with_progress(each("nonsense", `{"spices": {"bus_stop_lane": 9}}`))
+  expect tab.texts(css(".sign h2")) == ["Bus Stop Lane"]
+}
+
+test "the game goes on when the browser won't save" {
+  tab = open_game()
+  tab.set_storage_full(true)
+  cross_by_bus(tab)
+  tab.click("Next street")
+  jump_to(tab, "tuk-tuk")
+}
+
+test "a jump waits in the air while a dialog is open" {
+  tab = open_game()
+  tab.press("space")
+  tab.click("Streets")
+  wait(4s)
+  tab.press("escape")
+  expect status(tab) == "Wheee!"
+
+  // The focus is back on the Streets button, and Space still tosses.
+  wait(4s)
+  tab.press("space")
+  expect status(tab) == "Wheee!" and not tab.is_visible("Close")
+}

@@ -1,0 +1,27 @@
+// The street's sign, and the buttons beside it.
+import icons { Icon }
+import ../play
+import ../rules/menu { Order }
+
+pub view Sign() {
+  live order = play.scene.order
+
+  <header class="top">
+    <div class="sign">
+      <h2>{@order.title}</h2>
+      <p>
+        "Street {@order.number()} of {Order.all.size} · {play.scene.game.seasoning.size} of 3 spices"
+      </p>
+    </div>
+    <div class="tools">
+      <Tool name="See the whole street" aria-pressed={play.shows_all} on.click={play.toggle_view()}>
+        <Icon name={icons.binoculars}/>
+      </Tool>
+      <Tool name="Streets" on.click={play.open(:streets)}><Icon name={icons.map}/></Tool>
+    </div>
+  </header>
+}
+
+view Tool(name: Str, children: view(), ...button) {
+  <button class="icon" aria-label={name} data-tip={name} ...>children()</button>
+}
