@@ -25,6 +25,9 @@ main {
   background: var(--mint);
 }
 
+h2 { font-family: var(--font-heading); }
+.stage :is(h2, p) { margin: 0; }
+
 /* Buttons are enamel tiles, like everything else in the street. */
 button {
   border: var(--rim);
@@ -84,6 +87,8 @@ button:hover:enabled { filter: brightness(1.05); }
   pointer-events: auto;
 }
 
+.tools button { width: 2.5rem; height: 2.5rem; }
+.tools svg { width: 1.2rem; height: 1.2rem; }
 .tools [aria-pressed="true"] { background: var(--gold); }
 
 /* The diner's card, and the dialogs */
@@ -119,7 +124,6 @@ button:hover:enabled { filter: brightness(1.05); }
 .onward { background: var(--gold); }
 
 .thanks {
-  margin-block: 0.3rem;
   font: italic 1.2rem / 1.3 var(--font-heading);
 }
 
@@ -185,17 +189,22 @@ button:hover:enabled { filter: brightness(1.05); }
 }
 
 .aim label {
-  grid-template-columns: 3rem minmax(0, 1fr) 1.2rem;
+  display: flex;
+  gap: 0.4rem;
   align-items: center;
   font-weight: 600;
 }
 
+.aim label > :first-child { flex: 0 0 3rem; }
+
 .aim input {
+  flex: 1;
+  min-width: 0;
   min-height: 1.6rem;
-  accent-color: var(--berry);
 }
 
 .notch {
+  flex: 0 0 1.2rem;
   text-align: end;
   font-variant-numeric: tabular-nums;
 }

@@ -1,4 +1,4 @@
-import test_tabs { becomes_true, wait }
+import test_tabs { becomes_true, css, wait }
 import ./helpers { aim, canvas, forecast, jump_to, open_game, status }
 
 with test_tabs
@@ -86,4 +86,14 @@ test "a key that's held down doesn't jump again on landing" {
   wait(2s)
   tab.key_repeat("space")
   expect status(tab).starts_with("A bus")
+}
+
+test "the controls fit a phone, either way up, and a monitor" {
+  (width, height) = each((360, 640), (740, 360), (1280, 720))
+  tab = open_game(width: width, height: height)
+  dock = tab.bounding_box(css(".dock"))
+  expect not tab.overflows_horizontally(css("html")) and dock.height < F64(height) * 0.4
+  for box in tab.bounding_boxes(css(".dock :is(p, label, button)")) {
+    expect dock.y <= box.y and box.y + box.height <= F64(height)
+  }
 }

@@ -14,7 +14,7 @@ pub fn draw(pen: Pen, scene: Scene) {
       point_of(garnish.at),
       turn: (scene.clock() * 0.04 + F64(Int(garnish.spice))).sin() * 0.2,
       () => {
-        pen.faded(0.7, () => pen.rimless().disc(0.0, 0.0, 26.0, cream))
+        pen.faded(0.85, () => pen.rimless().disc(0.0, 0.0, 26.0, cream))
         pen.ring(0.0, 0.0, 26.0, 2.0, cream)
         food.draw_spice(pen, garnish.spice)
       },
@@ -24,7 +24,7 @@ pub fn draw(pen: Pen, scene: Scene) {
 
 fn draw_lanterns(pen: Pen, lanterns: Lanterns, sky: F64) {
   bottom = point_of(lanterns.bottom)
-  pen.faded(0.25, () => pen.line("M{bottom.x} {bottom.y} V{sky}", 1.2, ink))
+  pen.faded(0.5, () => pen.line("M{bottom.x} {bottom.y} V{sky}", 1.2, ink))
   for place in 0..lanterns.count {
     pen.at(bottom - Point(0.0, (F64(place) + 0.5) * in_pixels(lantern_size)), () => {
       paper = if place % 2 == 0 { berry } else { gold }

@@ -14,8 +14,8 @@ pub fn sunset(dusk: F64) -> Mosaic {
   var sky = Mosaic(columns, rows)
   for row in 0..rows {
     for column in 0..columns {
-      height = (F64(row) + scatter(column, row) * 2.5) / (9.6 - 2.8 * dusk)
-      is_star = height > 5.6 and scatter(row, column) > 0.988
+      height = (F64(row) + scatter(column, row) * 2.5) / (9.6 - 1.6 * dusk)
+      is_star = height > 5.6 and scatter(row, column) > 0.994
       sky.set(column, row, if is_star { butter } else { band_at(height) })
     }
   }
@@ -33,7 +33,7 @@ pub fn sunset(dusk: F64) -> Mosaic {
 pub fn stars() -> Mosaic {
   var sky = Mosaic(40, 40)
   sky.block(0, 0, 40, 40, night)
-  for star in 0..18 {
+  for star in 0..9 {
     sky.set(scatter_below(40, star, 1), scatter_below(40, star, 2), butter)
   }
 

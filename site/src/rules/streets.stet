@@ -33,7 +33,7 @@ pub const bell_alley = Street {
   ],
   plate: pixels(1000, 330),
   lanterns: [lanterns(910, 255, count: 7)],
-  garnishes: [garnish(:garlic, 258, 407), garnish(:chilli, 585, 437), garnish(:lime, 1062, 300)],
+  garnishes: [garnish(:garlic, 258, 407), garnish(:chilli, 585, 437), garnish(:lime, 1018, 395)],
 }
 
 // There are several ways through each half of the street, with an island between them.
