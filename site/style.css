@@ -234,7 +234,7 @@ button:hover:enabled { filter: brightness(1.05); }
 }
 
 .go strong { font: 700 1.6rem / 1.1 var(--font-heading); }
-.go.ready { background: var(--gold); }
+.dock .ready { background: var(--gold); }
 
 @media (width < 1000px) {
   .dock {

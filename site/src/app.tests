@@ -97,3 +97,21 @@ test "the controls fit a phone, either way up, and a monitor" {
     expect dock.y <= box.y and box.y + box.height <= F64(height)
   }
 }
+
+test "a hopeless toss is pointed out, and the cook's own gets under the lanterns" {
+  tab = open_game()
+  tab.press("s")
+  tab.click("Go to Lantern Market")
+  tab.type("Height", "28")
+  jump_to(tab, "tuk-tuk")
+  expect status(tab).starts_with("This toss can’t reach the plate from here.")
+  tab.press("c")
+  expect aim(tab) == ["15", "28"]
+
+  tab.press("r")
+  wait(1.5s)
+  tab.click("Ask the cook")
+  expect aim(tab) == ["20", "8"] and status(tab).starts_with("“This toss gets across,”")
+  jump_to(tab, "tuk-tuk")
+  expect status(tab).starts_with("A tuk-tuk nudges")
+}

@@ -1,7 +1,7 @@
 import widgets/shortcuts { Command }
 import ./play
 
-pub type Wish = go | higher | lower | further | nearer | give_up | look | streets
+pub type Wish = go | higher | lower | further | nearer | ask_cook | give_up | look | streets
 
 pub const all_commands: List<Command<Wish>> = [
   Command { id: Wish.go, label: "Toss or jump", keys: "space" },
@@ -9,6 +9,7 @@ pub const all_commands: List<Command<Wish>> = [
   Command { id: Wish.lower, label: "Aim lower", keys: "down" },
   Command { id: Wish.further, label: "Aim further", keys: "right" },
   Command { id: Wish.nearer, label: "Aim nearer", keys: "left" },
+  Command { id: Wish.ask_cook, label: "Ask the cook", keys: "c" },
   Command { id: Wish.give_up, label: "Back to the wok", keys: "r" },
   Command { id: Wish.look, label: "See the whole street", keys: "z" },
   Command { id: Wish.streets, label: "Choose a street", keys: "s" },
@@ -27,6 +28,7 @@ pub fn run(wish: Wish, event: KeyEvent) {
     // Only aiming repeats. Otherwise a key that was still down would jump again on landing.
     _ if event.repeat => return
     :go => play.go()
+    :ask_cook => play.ask_cook()
     :give_up => play.give_up()
     :look => play.toggle_view()
     :streets => play.open(:streets)

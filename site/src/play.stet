@@ -1,7 +1,7 @@
 // The page's state, and everything that the player can do to it.
 import storage
 import ./art/point { Point }
-import ./rules/menu { Order }
+import ./rules/menu { Order, recipe_for }
 import ./rules/progress { Progress }
 import ./rules/toss { Toss }
 import ./scene { Scene }
@@ -61,6 +61,7 @@ pub fn close_panel() { @panel = none }
 pub fn toggle_view() { @shows_all = not @shows_all }
 
 pub fn aim(toss: Toss) { @scene.aim(toss) }
+pub fn ask_cook() { aim(recipe_for(@scene.order).toss) }
 
 pub fn nudge(reach: Int, height: Int) {
   toss = @scene.game.toss

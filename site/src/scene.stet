@@ -6,12 +6,19 @@ import ./rules/game { Game, Place, return_ticks }
 import ./rules/menu { Order }
 import ./rules/space { ticks_per_second }
 import ./rules/street { wok }
+import ./rules/survey { Survey }
 import ./rules/toss { Toss }
 
 // From whatever the morning glory is sitting on to its middle.
 const seat = Point(0.0, -16.0)
 
 const opening_ticks = 130
+
+// How fast the street runs while a jump would lead nearer to the plate.
+const gentle_pace = 0.55
+
+// At this rate, a survey is done at about the time that the toss lands.
+const surveyed_per_tick = 12
 
 pub type Scene {
   pub readonly order: Order,
@@ -20,6 +27,9 @@ pub type Scene {
   // How much of the next tick has gone by. Things are drawn that far on, so they move smoothly.
   pub readonly lag: F64 = 0.0,
   pub readonly camera: Camera = Camera {},
+
+  survey: Survey = Survey(Toss {}),
+  pace: F64 = 1.0,
 
   // When the morning glory came to its present place, and how far off center it landed.
   arrival: Int = 0,
@@ -33,6 +43,7 @@ pub fn Scene.aim(edit self, toss: Toss) { @game.aim(toss) }
 pub fn Scene.go(edit self) {
   before = @game.place
   @game.go()
+  if @survey.toss != @game.toss { @survey = Survey(@game.toss) }
   @note_move(before)
 }
 
@@ -43,13 +54,27 @@ pub fn Scene.give_up(edit self) {
 }
 
 pub fn Scene.advance(edit self, seconds: F64) {
-  @lag += seconds * F64(ticks_per_second)
+  wanted_pace = if @is_chance() { gentle_pace } else { 1.0 }
+  @pace += (wanted_pace - @pace) * min(seconds * 12.0, 1.0)
+  @lag += seconds * @pace * F64(ticks_per_second)
   while @lag >= 1.0 {
     @lag -= 1.0
     before = @game.place
     @game.tick()
     @note_move(before)
+    if @game.place is not :in_wok { @survey.extend(@game.street, surveyed_per_tick) }
   }
+}
+
+// Whether no amount of waiting and jumping can reach the plate from here.
+pub fn Scene.is_stranded(self) -> Bool {
+  @game.place is :riding(tray) and @survey.is_dead_end(tray)
+}
+
+fn Scene.is_chance(self) -> Bool {
+  @game.place is :riding(tray)
+    and @game.preview() is some(flight)
+    and @survey.leads_onward(tray, flight.ending)
 }
 
 pub fn Scene.move_camera(edit self, seconds: F64, screen: Point, shows_all: Bool = false) {

@@ -1,6 +1,28 @@
+import ./rules/flight { Ending }
+
 test "the street keeps the same time at any frame rate" {
   rate = each(16, 64, 128)
   var scene = Scene(:bus_stop_lane)
   for _ in 0..2 * rate { scene.advance(1.0 / F64(rate)) }
   expect scene.game.time == 120
+}
+
+fn Scene.wait_for(edit self, ending: Ending) {
+  while @game.preview()?.ending != ending { @advance(1.0 / 64.0) }
+}
+
+fn Scene.ticks_in(edit self, frames: Int) -> Int {
+  start = @game.time
+  for _ in 0..frames { @advance(1.0 / 60.0) }
+  @game.time - start
+}
+
+test "the street slows down for a jump that leads onward, and speeds up once it's taken" {
+  var scene = Scene(:bus_stop_lane)
+  scene.wait_for(:caught(0))
+  scene.go()
+  scene.wait_for(:served)
+  expect 11 <= scene.ticks_in(20) <= 14
+  scene.go()
+  expect scene.ticks_in(60) >= 57
 }

@@ -1,15 +1,20 @@
 // What the page says to the player.
 import ./rules/game { Game }
-import ./rules/menu { Order }
+import ./rules/menu { Order, recipe_for }
 import ./rules/progress { Progress }
 import ./rules/street { Spice }
 import ./rules/traffic { Carrier }
+import ./scene { Scene }
 
 // What's happening, and what to do about it.
-pub fn situation(order: Order, game: Game) -> Text {
+pub fn situation(scene: Scene) -> Text {
+  game = scene.game
   match game.place {
-    :in_wok => introduction(order)
+    :in_wok if game.toss == recipe_for(scene.order).toss =>
+      "“This toss gets across,” says the cook, “and with every spice, if you time it well.”"
+    :in_wok => introduction(scene.order)
     :flying(_) => "Wheee!"
+    :riding(_) if scene.is_stranded() => "This toss can’t reach the plate from here. Go back to the wok, and aim again or ask the cook."
     :riding(index) => about_riding(game.street.trays[index].carrier)
     :returning(_, _) => "No harm done. A puff of steam takes you back to the wok."
     :on_plate => "The waiter catches you without looking."

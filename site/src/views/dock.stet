@@ -10,13 +10,20 @@ pub view Dock() {
   live will_land = play.scene.game.preview()?.ending is some(:caught(_) | :served)
 
   <footer class="dock">
-    <p role="status">{words.situation(play.scene.order, play.scene.game)}</p>
+    <p role="status">{words.situation(play.scene)}</p>
     <div class="aim">
       <Dial name="Reach" notch={@toss.reach} on.turn={play.aim(Toss { ..@toss, reach: value })}/>
       <Dial name="Height" notch={@toss.height} on.turn={play.aim(Toss { ..@toss, height: value })}/>
     </div>
     <div class="extras">
-      <button disabled={not play.is_riding} on.click={play.give_up()}>
+      <button disabled={not play.is_in_wok} on.click={play.ask_cook()}>
+        <Icon name={icons.chef_hat}/>"Ask the cook"
+      </button>
+      <button
+        class.ready={play.scene.is_stranded()}
+        disabled={not play.is_riding}
+        on.click={play.give_up()}
+      >
         <Icon name={icons.undo_2}/>"Back to the wok"
       </button>
     </div>

@@ -26,7 +26,7 @@ test "a supper is described, remembered, and followed by the next street" {
 
   // The first chance to reach the plate comes down short of the lime, so this waits a moment more.
   expect becomes_true(30s, () => forecast(tab) == "lands on the plate!")
-  wait(200ms)
+  wait(400ms)
   jump_to(tab, "plate!")
   wait(1.2s)
   expect tab.texts(css(".dish")) == ["Morning glory with garlic, chilli and lime. Perfect!"]

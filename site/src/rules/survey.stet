@@ -1,0 +1,63 @@
+// Where one toss can lead in one street. A rider may wait as long as they like, and the traffic
+// repeats, so trying every tick of one cycle finds every jump that there is.
+import ./flight { Arc, Ending, follow }
+import ./street { Street }
+import ./toss { Toss }
+import ./traffic { cycle }
+
+data Link { from: Int, to: Ending }
+
+pub type Survey {
+  pub readonly toss: Toss,
+  ticks_tried: Int = 0,
+  links: List<Link> = [],
+
+  // The fewest jumps to the plate, from each tray that has a way there.
+  jumps_left: Map<Int, Int> = Map(),
+}
+
+pub fn Survey.new(toss: Toss) -> Survey { Survey { toss } }
+
+// Tries some more of the cycle. It's done in pieces, so that no one frame has to wait for it all.
+pub fn Survey.extend(edit self, street: Street, ticks: Int) {
+  if @is_complete() { return }
+
+  end = min(@ticks_tried + ticks, cycle)
+  for time in @ticks_tried..end {
+    for from in 0..street.trays.size {
+      link = Link { from, to: follow(street, Arc.from_tray(street, from, @toss, time)).ending }
+      if not @links.has(link) { @links.push(link) }
+    }
+  }
+
+  @ticks_tried = end
+  if @is_complete() { @count_jumps(street.trays.size) }
+}
+
+// Until the survey is complete, no tray is a dead end and no jump leads onward.
+pub fn Survey.is_dead_end(self, tray: Int) -> Bool { @is_complete() and not @jumps_left.has(tray) }
+
+pub fn Survey.leads_onward(self, tray: Int, ending: Ending) -> Bool {
+  @jumps_left.get(tray) is some(jumps) and @jumps_after(ending) == jumps - 1
+}
+
+fn Survey.is_complete(self) -> Bool { @ticks_tried == cycle }
+
+fn Survey.jumps_after(self, ending: Ending) -> Int? {
+  match ending {
+    :served => 0
+    :caught(tray) => @jumps_left.get(tray)
+    :bumped | :fell => none
+  }
+}
+
+// Works back from the plate, a jump at a time.
+fn Survey.count_jumps(edit self, trays: Int) {
+  for jumps in 0..trays {
+    for link in @links {
+      if not @jumps_left.has(link.from) and @jumps_after(link.to) == jumps {
+        @jumps_left[link.from] = jumps + 1
+      }
+    }
+  }
+}
