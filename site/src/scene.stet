@@ -20,6 +20,11 @@ const gentle_pace = 0.55
 // At this rate, a survey is done at about the time that the toss lands.
 const surveyed_per_tick = 12
 
+const ticks_per_footprint = 3
+const longest_path = 240
+
+pub data Footprint { point: Point, time: Int }
+
 pub type Scene {
   pub readonly order: Order,
   pub readonly game: Game,
@@ -27,6 +32,9 @@ pub type Scene {
   // How much of the next tick has gone by. Things are drawn that far on, so they move smoothly.
   pub readonly lag: F64 = 0.0,
   pub readonly camera: Camera = Camera {},
+
+  // Where the morning glory has flown since it left the wok.
+  pub readonly path: List<Footprint> = [],
 
   survey: Survey = Survey(Toss {}),
   pace: F64 = 1.0,
@@ -59,10 +67,7 @@ pub fn Scene.advance(edit self, seconds: F64) {
   @lag += seconds * @pace * F64(ticks_per_second)
   while @lag >= 1.0 {
     @lag -= 1.0
-    before = @game.place
-    @game.tick()
-    @note_move(before)
-    if @game.place is not :in_wok { @survey.extend(@game.street, surveyed_per_tick) }
+    @tick()
   }
 }
 
@@ -128,6 +133,22 @@ fn Scene.focus(self) -> Point {
   }
 
   Point(ahead + 70.0, hero.y)
+}
+
+fn Scene.tick(edit self) {
+  before = @game.place
+  @game.tick()
+  @note_move(before)
+  if @game.place is :in_wok {
+    @path.clear()
+  } else {
+    @survey.extend(@game.street, surveyed_per_tick)
+  }
+
+  if @game.place is :flying(_) and @game.time % ticks_per_footprint == 0 {
+    if @path.size == longest_path { @path.remove(0) }
+    @path.push(Footprint { point: point_of(@game.position()), time: @game.time })
+  }
 }
 
 fn Scene.note_move(edit self, before: Place) {

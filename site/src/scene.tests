@@ -26,3 +26,14 @@ test "the street slows down for a jump that leads onward, and speeds up once it'
   scene.go()
   expect scene.ticks_in(60) >= 57
 }
+
+test "the glinting path follows the jump, and is gone once you're back in the wok" {
+  var scene = Scene(:bus_stop_lane)
+  scene.aim(Toss { reach: 1, height: 10 })
+  scene.go()
+  scene.advance(0.5)
+  expect scene.path.size == 10 and scene.path[9].point == Point(205.0, -335.0)
+  expect scene.hero_point() == scene.path[9].point
+  scene.advance(3.0)
+  expect scene.game.place == :in_wok and scene.path.is_empty()
+}

@@ -2,6 +2,7 @@
 import browser
 import ./backdrop { Backdrop }
 import ./carriers
+import ./glints
 import ./hangings
 import ./hero
 import ./kitchen
@@ -19,10 +20,12 @@ pub fn draw(context: CanvasRenderingContext2D, scene: Scene, backdrop: Backdrop)
 
   pen = Pen { context }
   backdrop.draw(pen, camera)
+  glints.draw_path(pen, scene, backdrop)
   restaurant.draw(pen, scene)
   carriers.draw_all(pen, scene)
   kitchen.draw(pen, scene)
   hangings.draw(pen, scene)
   preview.draw(pen, scene.game)
+  glints.draw_burst(pen, scene)
   hero.draw(pen, scene)
 }
