@@ -53,7 +53,9 @@ pub fn Backdrop.draw(self, pen: Pen, camera: Camera) {
 // The top left corner of the tile that shows at a point, in whichever layer is nearest there.
 pub fn Backdrop.tile_behind(self, point: Point, camera: Camera) -> Point {
   row = (-point.y / tile_size).floor().to_int_clamped(-999, 999)
-  nearest = @layers.last_where(layer => layer.mosaic.get(layer.column_at(point.x, camera), row) is some(_)) else @layers[0]
+  nearest = @layers.last_where(
+    layer => layer.mosaic.get(layer.column_at(point.x, camera), row) is not none
+  ) else @layers[0]
   left = F64(nearest.column_at(point.x, camera)) * tile_size + drift(camera, nearest.nearness)
   Point(left, -F64(row + 1) * tile_size)
 }

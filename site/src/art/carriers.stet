@@ -91,7 +91,7 @@ fn draw_carrier(pen: Pen, pose: Pose, face: Face) {
 }
 
 fn draw_passenger(pen: Pen, pose: Pose, face: Face, tray_y: F64) {
-  person = Person.numbered(pose.number + Int(pose.carrier))
+  person = Person.numbered(pose.number + 1)
   if pose.carrier == :bystander { draw_legs(pen) }
   person.draw_arm(pen, Point(-32.0, -44.0), Point(-20.0, tray_y + 13.0))
   if pose.carrier == :bicycle {

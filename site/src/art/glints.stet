@@ -20,7 +20,9 @@ pub fn draw_path(pen: Pen, scene: Scene, backdrop: Backdrop) {
         pen.rimless().box(tile.x + 1.0, tile.y + 1.0, tile_size - 2.0, tile_size - 2.0, 2.0, white)
       })
 
-      if number < 2 and twinkle > 0.8 { pen.sparkle(tile + Point(3.0, 3.0), (twinkle - 0.8) * (45.0 + 45.0 * flash), white) }
+      if number < 2 and twinkle > 0.8 {
+        pen.sparkle(tile + Point(3.0, 3.0), (twinkle - 0.8) * (45.0 + 45.0 * flash), white)
+      }
     }
   }
 }
@@ -40,5 +42,6 @@ pub fn draw_burst(pen: Pen, scene: Scene) {
 // Number 0 is on the path itself, and the rest are sprinkled round it.
 fn near(footprint: Footprint, number: Int) -> Point {
   if number == 0 { return footprint.point }
-  footprint.point + Point(scatter(footprint.time, number) - 0.5, scatter(number, footprint.time) - 0.5) * 64.0
+  footprint.point
+    + Point(scatter(footprint.time, number) - 0.5, scatter(number, footprint.time) - 0.5) * 64.0
 }

@@ -9,6 +9,7 @@ import ./kitchen
 import ./pen { Pen }
 import ./preview
 import ./restaurant
+import ./strollers
 import ../scene { Scene }
 
 pub fn draw(context: CanvasRenderingContext2D, scene: Scene, backdrop: Backdrop) {
@@ -21,6 +22,7 @@ pub fn draw(context: CanvasRenderingContext2D, scene: Scene, backdrop: Backdrop)
   pen = Pen { context }
   backdrop.draw(pen, camera)
   glints.draw_path(pen, scene, backdrop)
+  strollers.draw(pen, scene)
   restaurant.draw(pen, scene)
   carriers.draw_all(pen, scene)
   kitchen.draw(pen, scene)
