@@ -231,6 +231,7 @@ button:hover:enabled { filter: brightness(1.05); }
   height: 100%;
   border-radius: 16px;
   background: var(--rose);
+  transition: none;
 }
 
 .go strong { font: 700 1.6rem / 1.1 var(--font-heading); }

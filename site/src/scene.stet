@@ -23,6 +23,9 @@ const surveyed_per_tick = 12
 const ticks_per_footprint = 3
 const longest_path = 240
 
+// Whether going now would miss, land without getting anywhere, or lead on toward the plate.
+pub type Prospect = poor | safe | golden
+
 pub data Footprint { point: Point, time: Int }
 
 pub type Scene {
@@ -62,7 +65,7 @@ pub fn Scene.give_up(edit self) {
 }
 
 pub fn Scene.advance(edit self, seconds: F64) {
-  wanted_pace = if @is_chance() { gentle_pace } else { 1.0 }
+  wanted_pace = if @game.place is :riding(_) and @prospect() == :golden { gentle_pace } else { 1.0 }
   @pace += (wanted_pace - @pace) * min(seconds * 12.0, 1.0)
   @lag += seconds * @pace * F64(ticks_per_second)
   while @lag >= 1.0 {
@@ -76,10 +79,11 @@ pub fn Scene.is_stranded(self) -> Bool {
   @game.place is :riding(tray) and @survey.is_dead_end(tray)
 }
 
-fn Scene.is_chance(self) -> Bool {
-  @game.place is :riding(tray)
-    and @game.preview() is some(flight)
-    and @survey.leads_onward(tray, flight.ending)
+pub fn Scene.prospect(self) -> Prospect {
+  ending = @game.preview()?.ending else return :poor
+  if ending is :bumped | :fell { return :poor }
+  :riding(tray) = @game.place else return :golden
+  if @survey.leads_onward(@game.street, tray, ending) { :golden } else { :safe }
 }
 
 pub fn Scene.move_camera(edit self, seconds: F64, screen: Point, shows_all: Bool = false) {

@@ -1,4 +1,5 @@
 import ./rules/flight { Ending }
+import ./rules/menu { recipe_for }
 
 test "the street keeps the same time at any frame rate" {
   rate = each(16, 64, 128)
@@ -36,4 +37,33 @@ test "the glinting path follows the jump, and is gone once you're back in the wo
   expect scene.hero_point() == scene.path[9].point
   scene.advance(3.0)
   expect scene.game.place == :in_wok and scene.path.is_empty()
+}
+
+test "a landing is only golden if it gets you somewhere" {
+  var scene = Scene(:bus_stop_lane)
+  scene.wait_for(:caught(0))
+  expect scene.prospect() == :golden
+  scene.go()
+  for (ending, prospect) in [
+    (Ending.served, Prospect.golden),
+    (:caught(1), :safe),
+    (:fell, :poor),
+  ] {
+    scene.wait_for(ending)
+    expect scene.prospect() == prospect
+  }
+}
+
+test "with the cook's toss, going soon after the dots turn gold crosses every street" {
+  order = each(Order.all)
+  var scene = Scene(order), golden_frames = 0
+  scene.aim(recipe_for(order).toss)
+  while scene.game.place is not :on_plate {
+    expect scene.game.time < 120 * ticks_per_second
+    scene.advance(1.0 / 60.0)
+    golden_frames = if scene.prospect() == :golden { golden_frames + 1 } else { 0 }
+
+    // This player takes half a second to react.
+    if golden_frames == 30 { scene.go() }
+  }
 }

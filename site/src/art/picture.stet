@@ -27,7 +27,7 @@ pub fn draw(context: CanvasRenderingContext2D, scene: Scene, backdrop: Backdrop)
   carriers.draw_all(pen, scene)
   kitchen.draw(pen, scene)
   hangings.draw(pen, scene)
-  preview.draw(pen, scene.game)
+  preview.draw(pen, scene)
   glints.draw_burst(pen, scene)
   hero.draw(pen, scene)
 }

@@ -1,14 +1,22 @@
 // The dotted preview. It draws the very flight that the game would start, and works nothing out.
 import ./carriers { draw_tray }
-import ./enamel { berry, cream, gold, ink }
+import ./enamel { Color, berry, cream, gold, ink, jade }
 import ./pen { Pen }
 import ./point { Point, point_of }
 import ../rules/flight { Flight }
 import ../rules/game { Game }
+import ../scene { Prospect, Scene }
 
 const ticks_per_dot = 5
 
-pub fn draw(pen: Pen, game: Game) {
+table dot_for(prospect: Prospect) -> (F64, Color) {
+  :poor   => (3.8, cream)
+  :safe   => (4.5, jade)
+  :golden => (6.0, gold)
+}
+
+pub fn draw(pen: Pen, scene: Scene) {
+  game = scene.game
   flight = game.preview() else return
   for garnish in game.street.garnishes {
     if flight.gathers(garnish) and not game.seasoning.has(garnish.spice) {
@@ -16,7 +24,7 @@ pub fn draw(pen: Pen, game: Game) {
     }
   }
 
-  (radius, color) = if flight.ending is :caught(_) | :served { (5.5, gold) } else { (3.6, cream) }
+  (radius, color) = dot_for(scene.prospect())
   for age in ticks_per_dot..flight.ticks by ticks_per_dot {
     dot = point_of(flight.arc.at(age))
     pen.disc(dot.x, dot.y, radius, color)

@@ -37,8 +37,13 @@ pub fn Survey.extend(edit self, street: Street, ticks: Int) {
 // Until the survey is complete, no tray is a dead end and no jump leads onward.
 pub fn Survey.is_dead_end(self, tray: Int) -> Bool { @is_complete() and not @jumps_left.has(tray) }
 
-pub fn Survey.leads_onward(self, tray: Int, ending: Ending) -> Bool {
-  @jumps_left.get(tray) is some(jumps) and @jumps_after(ending) == jumps - 1
+// The shortest way may need a fluke of timing, so any way that's further across counts as well.
+pub fn Survey.leads_onward(self, street: Street, tray: Int, ending: Ending) -> Bool {
+  jumps = @jumps_left.get(tray) else return false
+  jumps_then = @jumps_after(ending) else return false
+  is_further =
+    ending is :caught(next) and street.trays[next].midway().x > street.trays[tray].midway().x
+  jumps_then < jumps or is_further
 }
 
 fn Survey.is_complete(self) -> Bool { @ticks_tried == cycle }

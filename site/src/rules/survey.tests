@@ -16,12 +16,21 @@ test "only the trays in step with the toss have a way to the plate" {
   street = Street { trays, plate: pixels(670, 215) }
   survey = survey_of(street, toss)
   expect [0, 1, 2].map(tray => survey.is_dead_end(tray)) == [true, false, false]
-  expect survey.leads_onward(1, :caught(2)) and survey.leads_onward(2, :served)
-  expect not survey.leads_onward(2, :caught(1)) and not survey.leads_onward(1, :caught(0))
+  expect survey.leads_onward(street, 1, :caught(2)) and survey.leads_onward(street, 2, :served)
+  expect not survey.leads_onward(street, 2, :caught(1))
+    and not survey.leads_onward(street, 1, :caught(0))
 
   var unfinished = Survey(toss)
   unfinished.extend(street, cycle - 1)
   expect not unfinished.is_dead_end(0)
+}
+
+test "a longer way round leads onward, but a swap with the vehicle behind doesn't" {
+  rush = Order.rush_hour.street
+  survey = survey_of(rush, recipe_for(:rush_hour).toss)
+  expect survey.jumps_left.get(2) == survey.jumps_left.get(1)
+  expect survey.leads_onward(rush, 1, :caught(2))
+  expect not survey.leads_onward(rush, 3, :caught(4))
 }
 
 // Plays the real game, trying a jump at every tick of the next cycle from every tray it reaches.

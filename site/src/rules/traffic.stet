@@ -33,6 +33,7 @@ pub fn Tray.at(self, time: Int) -> Vector {
 }
 
 pub fn Tray.far_end(self) -> Vector { @along_route(@lap / 2) }
+pub fn Tray.midway(self) -> Vector { @along_route(@lap / 4) }
 
 // The motion that a tray lends to a jump is measured from its path, so the two can't disagree.
 pub fn Tray.motion(self, time: Int) -> Vector {

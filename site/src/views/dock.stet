@@ -7,7 +7,6 @@ import ../words
 pub view Dock() {
   live toss = play.scene.game.toss
   live forecast = words.forecast(play.scene.game)
-  live will_land = play.scene.game.preview()?.ending is some(:caught(_) | :served)
 
   <footer class="dock">
     <p role="status">{words.situation(play.scene)}</p>
@@ -31,7 +30,7 @@ pub view Dock() {
     // keyboard.
     <button
       class="go"
-      class.ready={@will_land}
+      class.ready={play.scene.prospect() == :golden}
       aria-label={if play.is_in_wok { "Toss" } else { "Jump" }}
       aria-describedby="forecast"
       aria-disabled={@forecast is none}
