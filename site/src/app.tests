@@ -115,3 +115,12 @@ test "a hopeless toss is pointed out, and the cook's own gets under the lanterns
   jump_to(tab, "tuk-tuk")
   expect status(tab).starts_with("A tuk-tuk nudges")
 }
+
+test "muting is remembered" {
+  tab = open_game()
+  tab.click("Mute")
+  tab.reload()
+  expect tab.attribute("Mute", "aria-pressed") == "true"
+  tab.press("m")
+  expect tab.attribute("Mute", "aria-pressed") == "false"
+}

@@ -1,7 +1,8 @@
 import widgets/shortcuts { Command }
 import ./play
+import ./sound
 
-pub type Wish = go | higher | lower | further | nearer | ask_cook | give_up | look | streets
+pub type Wish = go | higher | lower | further | nearer | ask_cook | give_up | look | streets | mute
 
 pub const all_commands: List<Command<Wish>> = [
   Command { id: Wish.go, label: "Toss or jump", keys: "space" },
@@ -13,6 +14,7 @@ pub const all_commands: List<Command<Wish>> = [
   Command { id: Wish.give_up, label: "Back to the wok", keys: "r" },
   Command { id: Wish.look, label: "See the whole street", keys: "z" },
   Command { id: Wish.streets, label: "Choose a street", keys: "s" },
+  Command { id: Wish.mute, label: "Mute", keys: "m" },
 ]
 
 // Once supper is served, Space is left to press the card's button.
@@ -32,5 +34,6 @@ pub fn run(wish: Wish, event: KeyEvent) {
     :give_up => play.give_up()
     :look => play.toggle_view()
     :streets => play.open(:streets)
+    :mute => sound.toggle()
   }
 }

@@ -5,6 +5,7 @@ import ./rules/menu { Order, recipe_for }
 import ./rules/progress { Progress }
 import ./rules/toss { Toss }
 import ./scene { Scene }
+import ./sound
 
 // How far the pointer is dragged to change the aim by a notch.
 const drag_per_notch = 6.0
@@ -33,15 +34,18 @@ pub live is_riding = @scene.game.place is :riding(_)
 pub live is_served = @scene.game.place is :on_plate and @scene.ticks_in_place() > serving_ticks
 
 pub fn advance(seconds: F64, screen: Point) {
-  was_on_plate = @scene.game.place is :on_plate
-
   // The street waits while a dialog covers it.
   if @panel is none { @scene.advance(seconds) }
   @scene.move_camera(seconds, screen, shows_all: @shows_all)
-  if @scene.game.place is :on_plate and not was_on_plate {
-    (order, spices) = (@scene.order, @scene.game.seasoning.size)
-    @saved.change(it => it.record(order, spices))
+  for cue in @scene.take_cues() {
+    if cue == :supper { record_supper() }
+    sound.play(cue)
   }
+}
+
+fn record_supper() {
+  (order, spices) = (@scene.order, @scene.game.seasoning.size)
+  @saved.change(it => it.record(order, spices))
 }
 
 pub fn visit(order: Order) {

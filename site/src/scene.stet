@@ -4,7 +4,7 @@ import ./art/camera { Camera }
 import ./art/point { Point, point_of }
 import ./rules/game { Game, Place, return_ticks }
 import ./rules/menu { Order }
-import ./rules/space { ticks_per_second }
+import ./rules/space { pixel, ticks_per_second }
 import ./rules/street { wok }
 import ./rules/survey { Survey }
 import ./rules/toss { Toss }
@@ -21,10 +21,14 @@ const gentle_pace = 0.55
 const surveyed_per_tick = 12
 
 const ticks_per_footprint = 3
+const ticks_per_chime = 12
 const longest_path = 240
 
 // Whether going now would miss, land without getting anywhere, or lead on toward the plate.
 pub type Prospect = poor | safe | golden
+
+// Something to be heard. A glint's height is in pixels, so the tune rises and falls with the jump.
+pub type Cue = leap | glint(height: Int) | landing | spice | fall | supper
 
 pub data Footprint { point: Point, time: Int }
 
@@ -41,6 +45,7 @@ pub type Scene {
 
   survey: Survey = Survey(Toss {}),
   pace: F64 = 1.0,
+  cues: List<Cue> = [],
 
   // When the morning glory came to its present place, and how far off center it landed.
   arrival: Int = 0,
@@ -73,6 +78,9 @@ pub fn Scene.advance(edit self, seconds: F64) {
     @tick()
   }
 }
+
+// What has happened since this was last called.
+pub fn Scene.take_cues(edit self) -> List<Cue> { replace(edit @cues, []) }
 
 // Whether no amount of waiting and jumping can reach the plate from here.
 pub fn Scene.is_stranded(self) -> Bool {
@@ -140,8 +148,9 @@ fn Scene.focus(self) -> Point {
 }
 
 fn Scene.tick(edit self) {
-  before = @game.place
+  (before, spices) = (@game.place, @game.seasoning.size)
   @game.tick()
+  if @game.seasoning.size > spices { @cues.push(:spice) }
   @note_move(before)
   if @game.place is :in_wok {
     @path.clear()
@@ -149,7 +158,12 @@ fn Scene.tick(edit self) {
     @survey.extend(@game.street, surveyed_per_tick)
   }
 
-  if @game.place is :flying(_) and @game.time % ticks_per_footprint == 0 {
+  if @game.place is :flying(_) { @leave_trace() }
+}
+
+fn Scene.leave_trace(edit self) {
+  if @game.time % ticks_per_chime == 0 { @cues.push(:glint(@game.position().y / pixel)) }
+  if @game.time % ticks_per_footprint == 0 {
     if @path.size == longest_path { @path.remove(0) }
     @path.push(Footprint { point: point_of(@game.position()), time: @game.time })
   }
@@ -162,5 +176,12 @@ fn Scene.note_move(edit self, before: Place) {
   @landing_offset = match before {
     :flying(flight) => point_of(flight.end().minus(@game.position()))
     else => Point {}
+  }
+
+  match @game.place {
+    :flying(_) => @cues.push(:leap)
+    :riding(_) | :in_wok => @cues.push(:landing)
+    :returning(_, _) => @cues.push(:fall)
+    :on_plate => @cues.push(:supper)
   }
 }

@@ -67,3 +67,16 @@ test "with the cook's toss, going soon after the dots turn gold crosses every st
     if golden_frames == 30 { scene.go() }
   }
 }
+
+test "each thing that happens is heard once" {
+  var scene = Scene(:bus_stop_lane)
+  scene.aim(Toss { reach: 16, height: 22 })
+  scene.wait_for(:caught(0))
+  expect scene.take_cues().is_empty()
+  scene.go()
+  scene.go()
+  scene.advance(2.0)
+  scene.give_up()
+  expect scene.take_cues().filter(cue => cue is not :glint(_)) == [:leap, :spice, :landing, :fall]
+  expect scene.take_cues().is_empty()
+}

@@ -2,6 +2,7 @@
 import icons { Icon }
 import ../play
 import ../rules/menu { Order }
+import ../sound
 
 pub view Sign() {
   live order = play.scene.order
@@ -18,6 +19,9 @@ pub view Sign() {
         <Icon name={icons.binoculars}/>
       </Tool>
       <Tool name="Streets" on.click={play.open(:streets)}><Icon name={icons.map}/></Tool>
+      <Tool name="Mute" aria-pressed={not sound.is_on} on.click={sound.toggle()}>
+        <Icon name={if sound.is_on { icons.volume_2 } else { icons.volume_x }}/>
+      </Tool>
     </div>
   </header>
 }
