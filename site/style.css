@@ -6,9 +6,9 @@
   --ink: #2c3547;
   --cream: #fff9e9;
   --mint: #a5dcc3;
+  --jade: #3fae92;
   --teal: #27626e;
   --rose: #f3aeb0;
-  --berry: #e05c78;
   --butter: #fce5a3;
   --gold: #f7c142;
   --rim: 2px solid var(--ink);
@@ -164,6 +164,28 @@ button:hover:enabled { filter: brightness(1.05); }
   font-weight: 400;
 }
 
+dialog h2:focus { outline: none; }
+
+.legend {
+  padding: 0;
+  list-style: none;
+}
+
+.legend li {
+  --dot: var(--cream);
+  --size: 3px;
+  padding-left: 1.8rem;
+  background: radial-gradient(
+    circle at 0.7rem 0.7rem,
+    var(--dot) var(--size),
+    var(--ink) calc(var(--size) + 0.5px) calc(var(--size) + 2px),
+    transparent calc(var(--size) + 2.5px)
+  );
+}
+
+.legend .golden { --dot: var(--gold); --size: 6px; }
+.legend .safe { --dot: var(--jade); --size: 4px; }
+
 /* The dock. Its height doesn't depend on its words, so the street never jumps. */
 
 .dock {
@@ -265,6 +287,7 @@ button:hover:enabled { filter: brightness(1.05); }
   .sign h2 { font-size: 1.05rem; }
   .sign p { font-size: 0.7rem; }
   .tools { gap: 0.2rem; }
+  .tools button { width: 2.3rem; min-width: 0; }
   .served { inset: 0.5rem 0 auto; gap: 0.3rem; padding: 1.1rem; }
 }
 

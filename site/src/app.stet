@@ -3,6 +3,7 @@ import widgets/tooltips
 import ./keys
 import ./play
 import ./views/dock { Dock }
+import ./views/help { Help }
 import ./views/orders { ServedCard, StreetList }
 import ./views/sign { Sign }
 import ./views/street { StreetCanvas }
@@ -24,6 +25,7 @@ view Page() {
     </div>
     <Dock/>
     if play.panel is some(:streets) { <StreetList/> }
+    if play.panel is some(:help) { <Help/> }
     <tooltips.Tooltips/>
   </main>
 }

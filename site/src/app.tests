@@ -124,3 +124,18 @@ test "muting is remembered" {
   tab.press("m")
   expect tab.attribute("Mute", "aria-pressed") == "false"
 }
+
+test "the help opens by key, and keys don't reach the street behind it" {
+  tab = open_game()
+  tab.press("?")
+  expect tab.is_visible("Aim higher")
+  tab.press("up")
+  tab.press("space")
+  tab.click("Close")
+  expect aim(tab) == ["15", "15"] and tab.is_visible("Toss")
+}
+
+test "nothing breaks when someone presses things at random" {
+  set_time_limit(120s)
+  open_game().run_random_steps(40)
+}

@@ -2,7 +2,18 @@ import widgets/shortcuts { Command }
 import ./play
 import ./sound
 
-pub type Wish = go | higher | lower | further | nearer | ask_cook | give_up | look | streets | mute
+pub type Wish =
+  | go
+  | higher
+  | lower
+  | further
+  | nearer
+  | ask_cook
+  | give_up
+  | look
+  | streets
+  | mute
+  | help
 
 pub const all_commands: List<Command<Wish>> = [
   Command { id: Wish.go, label: "Toss or jump", keys: "space" },
@@ -15,6 +26,7 @@ pub const all_commands: List<Command<Wish>> = [
   Command { id: Wish.look, label: "See the whole street", keys: "z" },
   Command { id: Wish.streets, label: "Choose a street", keys: "s" },
   Command { id: Wish.mute, label: "Mute", keys: "m" },
+  Command { id: Wish.help, label: "How to play", keys: "?" },
 ]
 
 // Once supper is served, Space is left to press the card's button.
@@ -35,5 +47,6 @@ pub fn run(wish: Wish, event: KeyEvent) {
     :look => play.toggle_view()
     :streets => play.open(:streets)
     :mute => sound.toggle()
+    :help => play.open(:help)
   }
 }

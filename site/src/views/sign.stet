@@ -22,6 +22,7 @@ pub view Sign() {
       <Tool name="Mute" aria-pressed={not sound.is_on} on.click={sound.toggle()}>
         <Icon name={if sound.is_on { icons.volume_2 } else { icons.volume_x }}/>
       </Tool>
+      <Tool name="How to play" on.click={play.open(:help)}><Icon name={icons.info}/></Tool>
     </div>
   </header>
 }

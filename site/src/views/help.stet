@@ -1,0 +1,26 @@
+import widgets/dialog
+import widgets/shortcuts
+import ../keys
+import ../play
+
+pub view Help() {
+  <dialog.Dialog aria-label="How to play" on.close={play.close_panel()}>
+    <h2 tabindex="-1" autofocus>"How to play"</h2>
+    <p>
+      "You’re the morning glory, and your plate is across the street. Drag to aim the cook’s toss, "
+      "and tap to go. Every jump after that is the same toss, plus the motion of whatever you’re riding."
+    </p>
+    <ul class="legend">
+      <li class="golden">
+        "Big gold dots land, and once you’re riding, they lead toward the plate."
+      </li>
+      <li class="safe">"Green dots land safely, but don’t get you any closer to supper."</li>
+      <li>"Small white dots miss, which only takes you back to the wok."</li>
+    </ul>
+    <p>
+      "Whatever you let go by will come round again. The garlic, chilli and lime are just for glory."
+    </p>
+    <shortcuts.Sheet commands={keys.all_commands}/>
+    <footer><button on.click={play.close_panel()}>"Close"</button></footer>
+  </dialog.Dialog>
+}
