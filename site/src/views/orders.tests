@@ -1,5 +1,6 @@
 import test_tabs { BrowserTab, becomes_true, css, wait }
 import ../helpers { aim, forecast, jump_to, open_game, status }
+import ../rules/menu { Order }
 
 with test_tabs
 
@@ -83,4 +84,22 @@ test "a jump waits in the air while a dialog is open" {
   wait(4s)
   tab.press("space")
   expect status(tab) == "Wheee!" and not tab.is_visible("Close")
+}
+
+test "the last street takes every kind of jump, and ends the evening" {
+  set_time_limit(180s)
+  earlier = Order.all[..7].map(order => "\"{order.name}\": 1").join(", ")
+  tab = open_with_progress(`{"spices": {` + earlier + `, "grand_parade": 3}}`)
+  tab.press("s")
+  tab.click("Go to Grand Parade")
+  tab.press("c")
+  for landing in ["bus", "hoist", "skytrain", "pot lid", "bicycle", "plate!"] {
+    jump_to(tab, landing)
+  }
+
+  wait(1.2s)
+  expect tab.is_visible("Everyone has had supper!")
+  expect tab.texts(css(".tally")) == ["8 of 8 suppers served, with 10 of 24 spices."]
+  tab.click("Choose a street")
+  expect tab.count(css(".orders .won")) == 10
 }
