@@ -3,6 +3,7 @@
 import ./space { Vector, pixel }
 import ./street { Garnish, Street, wok }
 import ./toss { Toss }
+import ./traffic { Tray }
 
 pub const gravity = 16
 
@@ -60,17 +61,14 @@ pub fn follow(street: Street, arc: Arc) -> Flight {
 
 // What the arc meets on the tick that brings it to `age`, with the traffic where it is by then.
 fn ending_at(street: Street, arc: Arc, age: Int) -> Ending? {
-  // Nothing is caught by a tray or a plate that isn't there at that moment.
+  // Nothing is caught by a tray or a plate that isn't there, and nothing drops through one that is.
+  claim (result is some(:served)) == meets_plate(arc, age, street.plate)
   claim if result is some(:caught(index)) {
-    0 <= index < street.trays.size
-      and (arc.at(age).x - street.trays[index].at(arc.start + age).x).abs() <= 54 * pixel
-      and arc.at(age).y <= street.trays[index].at(arc.start + age).y
-      and arc.at(age - 1).y > street.trays[index].at(arc.start + age - 1).y
+    0 <= index < street.trays.size and meets_tray(arc, age, street.trays[index])
   }
 
-  claim if result is some(:served) {
-    (arc.at(age).x - street.plate.x).abs() <= 54 * pixel
-      and arc.at(age).y <= street.plate.y < arc.at(age - 1).y
+  claim if result is not some(:caught(_) | :served) {
+    every tray in street.trays { not meets_tray(arc, age, tray) }
   }
 
   (last, here) = (arc.at(age - 1), arc.at(age))
@@ -89,4 +87,14 @@ fn ending_at(street: Street, arc: Arc, age: Int) -> Ending? {
 
 fn is_at_or_under(point: Vector, dish: Vector) -> Bool {
   (point.x - dish.x).abs() <= catching_reach and point.y <= dish.y
+}
+
+spec fn meets_plate(arc: Arc, age: Int, plate: Vector) -> Bool {
+  (arc.at(age).x - plate.x).abs() <= 54 * pixel and arc.at(age).y <= plate.y < arc.at(age - 1).y
+}
+
+spec fn meets_tray(arc: Arc, age: Int, tray: Tray) -> Bool {
+  (arc.at(age).x - tray.at(arc.start + age).x).abs() <= 54 * pixel
+    and arc.at(age).y <= tray.at(arc.start + age).y
+    and arc.at(age - 1).y > tray.at(arc.start + age - 1).y
 }

@@ -1,5 +1,5 @@
 // One visit to a street. The player can only aim and go, and the rest is the passing of time.
-import ./flight { Arc, Ending, Flight, follow }
+import ./flight { Arc, Ending, Flight, catching_reach, follow }
 import ./space { Vector }
 import ./street { Spice, Street, wok }
 import ./toss { Toss }
@@ -63,6 +63,11 @@ pub fn Game.preview(self) -> Flight? {
     (now, next) = (@street.trays[index].at(@time), @street.trays[index].at(@time + 1))
     flight.arc.velocity.x == @toss.velocity().x + (next.x - now.x)
       and flight.arc.velocity.y == @toss.velocity().y + (next.y - now.y)
+  }
+
+  // When the preview shows a catch, the tray really will be there.
+  claim if result is some(flight) and flight.ending is :caught(index) {
+    (flight.end().x - @street.trays[index].at(@time + flight.ticks).x).abs() <= catching_reach
   }
 
   match @place {
