@@ -104,6 +104,7 @@ test "a hopeless toss is pointed out, and the cook's own gets under the lanterns
   tab.click("Go to Lantern Market")
   tab.type("Height", "28")
   jump_to(tab, "tuk-tuk")
+  wait(1s)
   expect status(tab).starts_with("This toss can’t reach the plate from here.")
   tab.press("c")
   expect aim(tab) == ["15", "28"]
@@ -113,6 +114,7 @@ test "a hopeless toss is pointed out, and the cook's own gets under the lanterns
   tab.click("Ask the cook")
   expect aim(tab) == ["20", "8"] and status(tab).starts_with("“This toss gets across,”")
   jump_to(tab, "tuk-tuk")
+  wait(2s)
   expect status(tab).starts_with("A tuk-tuk nudges")
 }
 

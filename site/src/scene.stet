@@ -17,8 +17,9 @@ const opening_ticks = 130
 // How fast the street runs while a jump would lead nearer to the plate.
 const gentle_pace = 0.55
 
-// At this rate, a survey is done at about the time that the toss lands.
-const surveyed_per_tick = 12
+// At this rate, a survey takes a little of each frame, and is done about a second after the toss
+// lands.
+const surveyed_per_tick = 6
 
 const ticks_per_footprint = 3
 const ticks_per_chime = 12

@@ -44,7 +44,8 @@ pub fn Backdrop.draw(self, pen: Pen, camera: Camera) {
   }
 
   for layer in @layers {
-    lay(pen, camera, layer.pattern, layer.nearness, layer.top() + 1.0, 0.0)
+    bottom = if layer.nearness < 1.0 { -F64(town.lowest_roof) * tile_size } else { 0.0 }
+    lay(pen, camera, layer.pattern, layer.nearness, layer.top() + 1.0, bottom)
   }
 
   lay(pen, camera, @pavement, 1.0, -1.0, camera.bottom())

@@ -10,6 +10,9 @@ const columns = houses * house_width
 // The row on which the houses stand.
 const doorstep = 10
 
+// No house is lower than this row, so nothing behind them shows below it.
+pub const lowest_roof = doorstep + 12
+
 const asphalt = enamel.rgb(0x54808a)
 const lamplight = butter.mixed(cream, 0.4)
 

@@ -5,6 +5,11 @@ import ./street { Street }
 import ./toss { Toss }
 import ./traffic { cycle }
 
+// Stepping through the cycle by this much visits each tick once, and spreads the early tries
+// evenly. So every jump that a person could make is found long before the survey is complete.
+const stride = 593
+expect Int(stride).gcd(cycle) == 1
+
 data Link { from: Int, to: Ending }
 
 pub type Survey {
@@ -23,7 +28,8 @@ pub fn Survey.extend(edit self, street: Street, ticks: Int) {
   if @is_complete() { return }
 
   end = min(@ticks_tried + ticks, cycle)
-  for time in @ticks_tried..end {
+  for step in @ticks_tried..end {
+    time = step * stride % cycle
     for from in 0..street.trays.size {
       link = Link { from, to: follow(street, Arc.from_tray(street, from, @toss, time)).ending }
       if not @links.has(link) { @links.push(link) }
@@ -31,10 +37,10 @@ pub fn Survey.extend(edit self, street: Street, ticks: Int) {
   }
 
   @ticks_tried = end
-  if @is_complete() { @count_jumps(street.trays.size) }
+  @count_jumps(street.trays.size)
 }
 
-// Until the survey is complete, no tray is a dead end and no jump leads onward.
+// Until the survey is complete, no tray is called a dead end.
 pub fn Survey.is_dead_end(self, tray: Int) -> Bool { @is_complete() and not @jumps_left.has(tray) }
 
 // The shortest way may need a fluke of timing, so any way that's further across counts as well.
@@ -58,6 +64,7 @@ fn Survey.jumps_after(self, ending: Ending) -> Int? {
 
 // Works back from the plate, a jump at a time.
 fn Survey.count_jumps(edit self, trays: Int) {
+  @jumps_left = Map()
   for jumps in 0..trays {
     for link in @links {
       if not @jumps_left.has(link.from) and @jumps_after(link.to) == jumps {
