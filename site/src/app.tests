@@ -57,6 +57,17 @@ test "neither an interrupted touch nor a second finger tosses" {
   expect aim(tab) == ["10", "15"] and tab.is_visible("Toss")
 }
 
+test "a touch that a dialog interrupts doesn't toss, or block the next one" {
+  tab = open_game()
+  tab.finger_down(canvas(), 60.0, 200.0)
+  tab.press("s")
+  tab.finger_up()
+  tab.press("escape")
+  expect tab.is_visible("Toss")
+  tab.tap(canvas())
+  expect status(tab) == "Wheee!"
+}
+
 test "the aim is locked after the toss, until you go back to the wok" {
   tab = open_game()
   expect tab.is_disabled("Back to the wok")

@@ -60,7 +60,11 @@ pub fn cook_again() {
   aim(toss)
 }
 
-pub fn open(wanted: Panel) { @panel = wanted }
+pub fn open(wanted: Panel) {
+  @panel = wanted
+  @press = none
+}
+
 pub fn close_panel() { @panel = none }
 pub fn toggle_view() { @shows_all = not @shows_all }
 
@@ -75,6 +79,7 @@ pub fn nudge(reach: Int, height: Int) {
 pub fn go() {
   @press = none
   @scene.go()
+  sound.wake()
 }
 
 pub fn give_up() { @scene.give_up() }

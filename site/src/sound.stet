@@ -12,14 +12,17 @@ data Phrase { notes: List<Int>, gap: F64 = 0.07, loudness: F64 = 0.14 }
 live setting = storage.slot("sound", true)
 pub live is_on = @setting.value
 
-// A browser only allows sound after a press, so this is made for the first toss.
 var audio: AudioContext? = none
 
 pub fn toggle() { @setting.set(not @is_on) }
 
+// Some browsers only let sound be started during a press, so each jump calls this.
+pub fn wake() {
+  if @audio is none and window.supports("AudioContext") { @audio = AudioContext() }
+}
+
 pub fn play(cue: Cue) {
   if not @is_on { return }
-  if @audio is none and window.supports("AudioContext") { @audio = AudioContext() }
   context = @audio else return
   phrase = phrase_for(cue)
   for beat, note in phrase.notes {
