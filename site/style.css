@@ -166,6 +166,10 @@ button:hover:enabled { filter: brightness(1.05); }
 
 dialog h2:focus { outline: none; }
 
+.help { width: min(44rem, 100% - 1.5rem); }
+.help .shortcuts { display: block; columns: 11rem; column-gap: 2rem; }
+.help .shortcuts > * { break-inside: avoid; }
+
 .legend {
   padding: 0;
   list-style: none;
@@ -288,7 +292,9 @@ dialog h2:focus { outline: none; }
   .sign p { font-size: 0.7rem; }
   .tools { gap: 0.2rem; }
   .tools button { width: 2.3rem; min-width: 0; }
-  .served { inset: 0.5rem 0 auto; gap: 0.3rem; padding: 1.1rem; }
+
+  /* The card covers the controls, which have done their job, and leaves the diner in view. */
+  .served { position: fixed; z-index: 1; inset: auto 0 0.5rem; gap: 0.3rem; padding: 1.1rem; }
 }
 
 /* A phone on its side needs all the height that it can get for the street. */

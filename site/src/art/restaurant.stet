@@ -74,6 +74,8 @@ fn draw_table(pen: Pen) {
 }
 
 fn draw_terrace(pen: Pen, ground: F64) {
+  pen.box(112.0, -84.0, 180.0, floor + 84.0, 0.0, butter.mixed(gold, 0.25))
+  pen.box(28.0, 58.0, 264.0, floor - 58.0, 3.0, mint)
   for post in [112.0, 292.0] { pen.tube("M{post} -84 V{floor}", 4.0, wood) }
   for stilt in [44.0, 286.0] {
     pen.box(stilt - 7.0, floor, 14.0, max(ground - floor, 16.0), 2.0, mint)

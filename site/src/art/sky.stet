@@ -22,7 +22,7 @@ pub fn sunset(dusk: F64) -> Mosaic {
 
   if dusk < 0.5 { add_sun(edit sky, dusk) } else { add_moon(edit sky) }
   for cloud in 0..6 {
-    color = cream.mixed(rose, 0.25).mixed(jade, dusk * 0.5)
+    color = cream.mixed(rose, 0.2 + 0.5 * dusk)
     add_cloud(edit sky, cloud * 24 + 4, 30 + scatter_below(18, cloud, 5), color)
   }
 

@@ -4,7 +4,7 @@ import ../keys
 import ../play
 
 pub view Help() {
-  <dialog.Dialog aria-label="How to play" on.close={play.close_panel()}>
+  <dialog.Dialog class="help" aria-label="How to play" on.close={play.close_panel()}>
     <h2 tabindex="-1" autofocus>"How to play"</h2>
     <p>
       "You’re the morning glory, and your plate is across the street. Drag to aim the cook’s toss, "
@@ -14,7 +14,7 @@ pub view Help() {
       <li class="golden">
         "Big gold dots land, and once you’re riding, they lead toward the plate."
       </li>
-      <li class="safe">"Green dots land safely, but don’t get you any closer to supper."</li>
+      <li class="safe">"Green dots land too, but don’t get you any closer to supper."</li>
       <li>"Small white dots miss, which only takes you back to the wok."</li>
     </ul>
     <p>
