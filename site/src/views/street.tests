@@ -1,5 +1,5 @@
 import test_tabs { BrowserTab, TestColor, becomes_true, wait }
-import ../helpers { canvas, forecast, open_game }
+import ../helpers { canvas, forecast, jump_to, open_game }
 
 with test_tabs
 
@@ -25,4 +25,32 @@ test "the dots lie on the toss's arc, and turn gold when it will land" {
     expect becomes_true(10s, () => forecast(tab) == outlook)
     for (x, y) in dots { expect color_in_street(tab, x, y) == color }
   }
+}
+
+test "far from the wok, the dots from a still pot lid show the same toss again" {
+  set_time_limit(120s)
+
+  // Lantern Market is 2,220 pixels long, so this window shows all of it at half size.
+  tab = open_game(width: 1110, height: 540)
+  tab.press("s")
+  tab.click("Go to Lantern Market")
+  tab.click("See the whole street")
+  tab.click("Ask the cook")
+  for landing in ["tuk-tuk", "bus", "pot lid"] { jump_to(tab, landing) }
+  expect becomes_true(10s, () => forecast(tab) == "lands on the tuk-tuk")
+
+  // The lid is at (1300, 190), and the cook's toss is (2.4, 6.16) pixels a tick.
+  for (x, y) in [(1348.0, 281.2), (1396.0, 308.4), (1444.0, 271.6)] {
+    expect color_in_street(tab, x / 2.0, y / 2.0) == gold
+  }
+}
+
+test "a bus's tray is drawn at the end of its route when the rules put it there" {
+  tab = open_game(width: 760, height: 950)
+
+  // A bus turns at (360, 255) on tick 380, and both are far from there 80 ticks later.
+  wait(6.2s)
+  expect color_in_street(tab, 390.0, 251.0) == gold
+  wait(1.3s)
+  expect color_in_street(tab, 390.0, 251.0) != gold
 }
