@@ -40,6 +40,9 @@ pub fn dish(seasoning: [Spice]) -> Text {
   }
 }
 
+expect dish([:lime]) == "Morning glory with lime."
+expect dish([:garlic, :chilli]) == "Morning glory with garlic and chilli."
+
 pub fn tally(progress: Progress) -> Text {
   orders = Order.all.size
   "{progress.served_count()} of {orders} suppers served, with {progress.spice_count()} of {orders * Spice.all.size} spices."
