@@ -49,6 +49,7 @@ pub fn Arc.from_tray(street: Street, index: Int, toss: Toss, time: Int) -> Arc {
 // Follows an arc to the first thing that it meets.
 pub fn follow(street: Street, arc: Arc) -> Flight {
   claim result.arc == arc and result.ticks >= 1
+  claim is_truthful(result, street)
   claim ending_at(street, arc, result.ticks) == result.ending
   claim every earlier in 1..result.ticks { ending_at(street, arc, earlier) is none }
 
@@ -71,6 +72,11 @@ fn ending_at(street: Street, arc: Arc, age: Int) -> Ending? {
     every tray in street.trays { not meets_tray(arc, age, tray) }
   }
 
+  claim match result {
+    some(ending) => ends_as(street, arc, age, ending)
+    none => is_in_open_air(street, arc, age)
+  }
+
   (last, here) = (arc.at(age - 1), arc.at(age))
   if is_at_or_under(here, street.plate) and last.y > street.plate.y { return :served }
 
@@ -89,6 +95,36 @@ fn is_at_or_under(point: Vector, dish: Vector) -> Bool {
   (point.x - dish.x).abs() <= catching_reach and point.y <= dish.y
 }
 
+// What it means for a flight not to lie: it meets nothing before its last tick, and then meets just
+// what its ending says. The sizes below are written out again, so that the code can't move them.
+pub spec fn is_truthful(flight: Flight, street: Street) -> Bool {
+  flight.ticks >= 1
+    and (every age in 1..flight.ticks { is_in_open_air(street, flight.arc, age) })
+    and ends_as(street, flight.arc, flight.ticks, flight.ending)
+}
+
+// If several things are met on one tick, the kindest of them counts.
+spec fn ends_as(street: Street, arc: Arc, age: Int, ending: Ending) -> Bool {
+  match ending {
+    :served => meets_plate(arc, age, street.plate)
+    :caught(index) => 0 <= index < street.trays.size
+      and meets_tray(arc, age, street.trays[index])
+      and not meets_plate(arc, age, street.plate)
+    :bumped => meets_a_lantern(street, arc, age) and not meets_a_dish(street, arc, age)
+    :fell => meets_road(arc, age)
+      and not meets_a_lantern(street, arc, age)
+      and not meets_a_dish(street, arc, age)
+  }
+}
+
+spec fn is_in_open_air(street: Street, arc: Arc, age: Int) -> Bool {
+  not (meets_a_dish(street, arc, age) or meets_a_lantern(street, arc, age) or meets_road(arc, age))
+}
+
+spec fn meets_a_dish(street: Street, arc: Arc, age: Int) -> Bool {
+  meets_plate(arc, age, street.plate) or any tray in street.trays { meets_tray(arc, age, tray) }
+}
+
 spec fn meets_plate(arc: Arc, age: Int, plate: Vector) -> Bool {
   (arc.at(age).x - plate.x).abs() <= 54 * pixel and arc.at(age).y <= plate.y < arc.at(age - 1).y
 }
@@ -98,3 +134,12 @@ spec fn meets_tray(arc: Arc, age: Int, tray: Tray) -> Bool {
     and arc.at(age).y <= tray.at(arc.start + age).y
     and arc.at(age - 1).y > tray.at(arc.start + age - 1).y
 }
+
+spec fn meets_a_lantern(street: Street, arc: Arc, age: Int) -> Bool {
+  any lanterns in street.lanterns {
+    (arc.at(age).x - lanterns.bottom.x).abs() <= 26 * pixel
+      and 0 <= arc.at(age).y - lanterns.bottom.y <= lanterns.count * 52 * pixel
+  }
+}
+
+spec fn meets_road(arc: Arc, age: Int) -> Bool { arc.at(age).y <= 70 * pixel }

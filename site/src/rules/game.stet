@@ -1,5 +1,5 @@
 // One visit to a street. The player can only aim and go, and the rest is the passing of time.
-import ./flight { Arc, Ending, Flight, catching_reach, follow }
+import ./flight { Arc, Ending, Flight, catching_reach, follow, is_truthful }
 import ./space { Vector }
 import ./street { Spice, Street, wok }
 import ./toss { Toss }
@@ -64,6 +64,9 @@ pub fn Game.preview(self) -> Flight? {
     flight.arc.velocity.x == @toss.velocity().x + (next.x - now.x)
       and flight.arc.velocity.y == @toss.velocity().y + (next.y - now.y)
   }
+
+  // It ends at the first thing that it really meets, and says what that is.
+  claim if result is some(flight) { is_truthful(flight, @street) }
 
   // When the preview shows a catch, the tray really will be there.
   claim if result is some(flight) and flight.ending is :caught(index) {
