@@ -1,6 +1,6 @@
 // A jump, worked out from start to finish before it begins. The dotted preview and the jump itself
 // are the same value.
-import ./space { Vector, pixel }
+import ./space { Time, Vector, pixel, town_limit }
 import ./street { Garnish, Street, wok }
 import ./toss { Toss }
 import ./traffic { Tray }
@@ -13,10 +13,19 @@ pub const catching_reach = 54 * pixel
 // A jump that sinks to this height is below every tray.
 pub const road_level = 70 * pixel
 
-pub data Arc { from: Vector, velocity: Vector, start: Int }
+// No jump sets off faster than this in either direction, even from the skytrain or a hoist.
+const top_speed = 20 * pixel
+
+// No jump lasts longer than this many ticks, even from the top of the town.
+pub const longest_flight = 1800
+
+pub data Arc { from: Vector, velocity: Vector, start: Time }
+  where from.is_within(2 * town_limit) and velocity.is_within(top_speed)
 
 // Where the arc is, `age` ticks after its start.
 pub fn Arc.at(self, age: Int) -> Vector {
+  require 0 <= age <= longest_flight
+
   Vector {
     x: @from.x + @velocity.x * age,
     y: @from.y + @velocity.y * age - gravity / 2 * age * age,
@@ -37,24 +46,29 @@ pub fn Flight.gathers(self, garnish: Garnish) -> Bool {
   false
 }
 
-pub fn Arc.from_wok(toss: Toss, time: Int) -> Arc {
+pub fn Arc.from_wok(toss: Toss, time: Time) -> Arc {
   Arc { from: wok, velocity: toss.velocity(), start: time }
 }
 
-pub fn Arc.from_tray(street: Street, index: Int, toss: Toss, time: Int) -> Arc {
+pub fn Arc.from_tray(street: Street, index: Int, toss: Toss, time: Time) -> Arc {
   tray = street.trays[index]
   Arc { from: tray.at(time), velocity: toss.velocity().plus(tray.motion(time)), start: time }
 }
 
 // Follows an arc to the first thing that it meets.
 pub fn follow(street: Street, arc: Arc) -> Flight {
-  claim result.arc == arc and result.ticks >= 1
+  claim terminates
+  claim never panics
+  claim result.arc == arc and 1 <= result.ticks <= longest_flight
   claim is_truthful(result, street)
   claim ending_at(street, arc, result.ticks) == result.ending
   claim every earlier in 1..result.ticks { ending_at(street, arc, earlier) is none }
 
   var age = 1
   loop {
+    invariant age <= longest_flight
+    decreases longest_flight - age
+
     if ending_at(street, arc, age) is some(ending) { return Flight { arc, ticks: age, ending } }
     age += 1
   }

@@ -18,6 +18,12 @@ test "with nothing to catch it, a jump falls to the road" {
   expect follow(street_with([]), lob) == Flight { arc: lob, ticks: 115, ending: :fell }
 }
 
+test "even the hardest jump from the top of the town, on the last tick, comes down" {
+  top = Vector { x: 2 * town_limit, y: 2 * town_limit }
+  arc = Arc { from: top, velocity: Vector { x: top_speed, y: top_speed }, start: space.last_tick }
+  expect follow(street_with([held_at(300, 200)]), arc) == Flight { arc, ticks: 1711, ending: :fell }
+}
+
 test "a tray catches as far as its rim, and no further" {
   flight = follow(street_with([held_at(each(246, 300, 354), 200)]), lob)
   expect flight.ticks == 100 and flight.ending == :caught(0)

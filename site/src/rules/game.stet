@@ -1,6 +1,6 @@
 // One visit to a street. The player can only aim and go, and the rest is the passing of time.
-import ./flight { Arc, Ending, Flight, catching_reach, follow, is_truthful }
-import ./space { Vector }
+import ./flight { Arc, Ending, Flight, catching_reach, follow, is_truthful, longest_flight }
+import ./space { Time, Vector, town_limit }
 import ./street { Spice, Street, wok }
 import ./toss { Toss }
 
@@ -17,7 +17,7 @@ pub type Place =
 pub type Game {
   pub readonly street: Street,
   pub readonly toss: Toss = Toss {},
-  pub readonly time: Int = 0,
+  pub readonly time: Time = 0,
   pub readonly place: Place = :in_wok,
 
   // The spices that have been gathered since the toss.
@@ -25,6 +25,8 @@ pub type Game {
 }
   claim match @place {
     :flying(flight) => flight.arc.start <= @time < flight.arc.start + flight.ticks
+      and flight.ticks <= longest_flight
+      and is_truthful(flight, @street)
       and (if flight.ending is :caught(index) { 0 <= index < @street.trays.size })
     :riding(index) => 0 <= index < @street.trays.size
     :returning(_, since) => since <= @time < since + return_ticks
@@ -46,6 +48,7 @@ pub fn Game.position(self) -> Vector {
 
 // The toss can only be aimed from the wok.
 pub fn Game.aim(edit self, toss: Toss) {
+  claim never panics
   claim identical(self, Game { ..old self, toss: @toss })
   claim @toss == (if @place is :in_wok { toss } else { old @toss })
 
@@ -54,6 +57,8 @@ pub fn Game.aim(edit self, toss: Toss) {
 
 // The jump that going now would make.
 pub fn Game.preview(self) -> Flight? {
+  claim terminates
+  claim never panics
   claim (result is not none) == (@place is :in_wok | :riding(_))
   claim if result is some(flight) { flight.arc.from == @position() and flight.arc.start == @time }
 
@@ -82,6 +87,8 @@ pub fn Game.preview(self) -> Flight? {
 
 // Jumps, if there's anything to jump from.
 pub fn Game.go(edit self) {
+  claim terminates
+  claim never panics
   claim identical(self, Game { ..old self, place: @place })
   claim match (old self).preview() {
     some(flight) => @place == :flying(flight)
@@ -93,6 +100,7 @@ pub fn Game.go(edit self) {
 
 // Slips off a tray, to try another toss. A jump that has begun can't be given up.
 pub fn Game.give_up(edit self) {
+  claim never panics
   claim identical(self, Game { ..old self, place: @place })
   claim if old @place is :riding(_) { @place is :returning(_, _) } else { @place == old @place }
 
@@ -100,6 +108,8 @@ pub fn Game.give_up(edit self) {
 }
 
 pub fn Game.tick(edit self) {
+  claim terminates
+  claim never panics except [run_out_of_time]
   claim @time == old @time + 1 and @toss == old @toss and identical(@street, old @street)
 
   // A jump keeps to its preview, tick by tick, and then ends as that said it would.
@@ -122,7 +132,7 @@ pub fn Game.tick(edit self) {
 
   claim if old @place is :in_wok | :riding(_) | :on_plate { @place == old @place }
 
-  time = @time + 1
+  time = Time.of(@time + 1) else run_out_of_time()
   if @place is :flying(flight) {
     gather(edit @seasoning, @street, flight.arc.at(time - flight.arc.start))
   }
@@ -137,7 +147,12 @@ pub fn Game.tick(edit self) {
   if @place is :in_wok { @seasoning.clear() }
 }
 
+fn run_out_of_time() -> never { panic("this street has been open for five hundred years") }
+
 fn gather(edit seasoning: List<Spice>, street: Street, point: Vector) {
+  proved require point.is_within(10 * town_limit)
+  claim never panics
+
   for garnish in street.garnishes {
     if garnish.is_near(point) and not seasoning.has(garnish.spice) { seasoning.push(garnish.spice) }
   }

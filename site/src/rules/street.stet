@@ -1,5 +1,5 @@
 // What a street has in it.
-import ./space { Vector, pixel, pixels }
+import ./space { Spot, Vector, pixel, pixels }
 import ./traffic { Tray }
 
 // Every street begins at the same wok.
@@ -8,11 +8,11 @@ pub const wok = pixels(190, 215)
 pub const lantern_size = 52 * pixel
 
 // A string of paper lanterns, one above another, which a jump has to go over or under.
-pub data Lanterns { bottom: Vector, count: Int }
+pub data Lanterns { bottom: Spot, count: u8 }
 
 pub fn Lanterns.covers(self, point: Vector) -> Bool {
   (point.x - @bottom.x).abs() <= lantern_size / 2
-    and @bottom.y <= point.y <= @bottom.y + @count * lantern_size
+    and @bottom.y <= point.y <= @bottom.y + Int(@count) * lantern_size
 }
 
 pub type Spice = garlic | chilli | lime
@@ -20,7 +20,7 @@ pub type Spice = garlic | chilli | lime
 const gathering_reach = 36 * pixel
 
 // A spice that hangs in the air, for a jump to gather on its way past.
-pub data Garnish { spice: Spice, at: Vector }
+pub data Garnish { spice: Spice, at: Spot }
 
 pub fn Garnish.is_near(self, point: Vector) -> Bool {
   gap = point.minus(@at)
@@ -29,7 +29,7 @@ pub fn Garnish.is_near(self, point: Vector) -> Bool {
 
 pub data Street {
   trays: List<Tray>,
-  plate: Vector,
+  plate: Spot,
   lanterns: List<Lanterns> = [],
   garnishes: List<Garnish> = [],
 }

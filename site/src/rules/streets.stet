@@ -119,6 +119,6 @@ fn vehicle(carrier: Carrier, x: Int, y: Int, lap: Lap = 240, lead: Int = 0) -> T
 
 fn bystander(x: Int, y: Int) -> Tray { Tray { carrier: :bystander, home: pixels(x, y) } }
 
-fn lanterns(x: Int, y: Int, count: Int = 1) -> Lanterns { Lanterns { bottom: pixels(x, y), count } }
+fn lanterns(x: Int, y: Int, count: u8 = 1) -> Lanterns { Lanterns { bottom: pixels(x, y), count } }
 
 fn garnish(spice: Spice, x: Int, y: Int) -> Garnish { Garnish { spice, at: pixels(x, y) } }

@@ -1,6 +1,6 @@
 // The trays, and how they move. Where a tray is depends only on the time, so nothing that the
 // player does can change the traffic, and a preview can know where it's going to be.
-import ./space { Vector }
+import ./space { Spot, Time, Vector, pixel }
 
 // All the traffic repeats after this many ticks, which is sixteen seconds.
 pub const cycle = 960
@@ -22,7 +22,7 @@ pub table Carrier | cruise: Vector {
 pub type Lap = Int where it == 192 or it == 240 or it == 320 or it == 480
 
 // A tray leaves `home`, turns after half a lap, and comes back. At time 0 it's `lead` ticks along.
-pub data Tray { carrier: Carrier, home: Vector, lap: Lap = 240, lead: Int = 0 }
+pub data Tray { carrier: Carrier, home: Spot, lap: Lap = 240, lead: Int = 0 } where 0 <= lead < lap
 
 // How many ticks ago the tray last left home.
 pub fn Tray.phase(self, time: Int) -> Int { (time + @lead).floor_mod(@lap) }
@@ -40,11 +40,16 @@ pub fn Tray.motion(self, time: Int) -> Vector {
   claim @at(time).x + result.x == @at(time + 1).x
   claim @at(time).y + result.y == @at(time + 1).y
 
+  // No tray skips ahead, even as it turns or starts a new lap.
+  claim result.is_within(5 * pixel)
+
   @at(time + 1).minus(@at(time))
 }
 
 // Where the tray is on the way out. It speeds up evenly, cruises, and slows down evenly.
 fn Tray.along_route(self, ticks: Int) -> Vector {
+  require 0 <= ticks <= @lap / 2
+
   left = @lap / 2 - ticks
 
   // A tick at full speed covers this many steps.
@@ -62,7 +67,7 @@ fn Tray.along_route(self, ticks: Int) -> Vector {
 }
 
 // A vehicle that was missed is back a cycle later, in the same place and with the same motion.
-pub proof fn comes_round_again(tray: Tray, time: Int, later: Int) {
+pub proof fn comes_round_again(tray: Tray, time: Time, later: Int) {
   require later == time + cycle
   claim tray.at(later) == tray.at(time)
   claim tray.motion(later) == tray.motion(time)
