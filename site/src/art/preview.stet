@@ -18,11 +18,7 @@ table dot_for(prospect: Prospect) -> (F64, Color) {
 pub fn draw(pen: Pen, scene: Scene) {
   game = scene.game
   flight = game.preview() else return
-  for garnish in game.street.garnishes {
-    if flight.gathers(garnish) and not game.seasoning.has(garnish.spice) {
-      draw_hoop(pen, point_of(garnish.at), 28.0)
-    }
-  }
+  for garnish in game.ringed() { draw_hoop(pen, point_of(garnish.at), 28.0) }
 
   (radius, color) = dot_for(scene.prospect())
   for age in ticks_per_dot..flight.ticks by ticks_per_dot {

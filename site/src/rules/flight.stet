@@ -1,7 +1,7 @@
 // A jump, worked out from start to finish before it begins. The dotted preview and the jump itself
 // are the same value.
 import ./space { Time, Vector, pixel, town_limit }
-import ./street { Garnish, Street, wok }
+import ./street { Garnish, Street, is_within_reach, wok }
 import ./toss { Toss }
 import ./traffic { Tray }
 
@@ -17,15 +17,14 @@ pub const road_level = 70 * pixel
 const top_speed = 20 * pixel
 
 // No jump lasts longer than this many ticks, even from the top of the town.
-pub const longest_flight = 1800
+const longest_flight = 1800
+pub type Age = Int where 0 <= it <= longest_flight
 
 pub data Arc { from: Vector, velocity: Vector, start: Time }
   where from.is_within(2 * town_limit) and velocity.is_within(top_speed)
 
 // Where the arc is, `age` ticks after its start.
-pub fn Arc.at(self, age: Int) -> Vector {
-  require 0 <= age <= longest_flight
-
+pub fn Arc.at(self, age: Age) -> Vector {
   Vector {
     x: @from.x + @velocity.x * age,
     y: @from.y + @velocity.y * age - gravity / 2 * age * age,
@@ -34,11 +33,14 @@ pub fn Arc.at(self, age: Int) -> Vector {
 
 pub type Ending = caught(tray: Int) | served | bumped | fell
 
-pub data Flight { arc: Arc, ticks: Int, ending: Ending }
+pub data Flight { arc: Arc, ticks: Age, ending: Ending }
 
 pub fn Flight.end(self) -> Vector { @arc.at(@ticks) }
 
 pub fn Flight.gathers(self, garnish: Garnish) -> Bool {
+  claim never panics
+  claim result == passes_near(@arc, @ticks, garnish)
+
   for age in 1..=@ticks {
     if garnish.is_near(@arc.at(age)) { return true }
   }
@@ -59,7 +61,7 @@ pub fn Arc.from_tray(street: Street, index: Int, toss: Toss, time: Time) -> Arc 
 pub fn follow(street: Street, arc: Arc) -> Flight {
   claim terminates
   claim never panics
-  claim result.arc == arc and 1 <= result.ticks <= longest_flight
+  claim result.arc == arc and result.ticks >= 1
   claim is_truthful(result, street)
   claim ending_at(street, arc, result.ticks) == result.ending
   claim every earlier in 1..result.ticks { ending_at(street, arc, earlier) is none }
@@ -157,3 +159,13 @@ spec fn meets_a_lantern(street: Street, arc: Arc, age: Int) -> Bool {
 }
 
 spec fn meets_road(arc: Arc, age: Int) -> Bool { arc.at(age).y <= 70 * pixel }
+
+// Whether an arc has come within reach of a spice by the time that it's `ticks` old.
+pub spec fn passes_near(arc: Arc, ticks: Age, garnish: Garnish) -> Bool {
+  any age in 1..=ticks { is_near_at(arc, age, garnish) }
+}
+
+spec fn is_near_at(arc: Arc, age: Age, garnish: Garnish) -> Bool {
+  opaque
+  is_within_reach(arc.at(age), garnish)
+}

@@ -1,7 +1,7 @@
 // One visit to a street. The player can only aim and go, and the rest is the passing of time.
-import ./flight { Arc, Ending, Flight, catching_reach, follow, is_truthful, longest_flight }
+import ./flight { Arc, Ending, Flight, catching_reach, follow, is_truthful, passes_near }
 import ./space { Time, Vector, town_limit }
-import ./street { Spice, Street, wok }
+import ./street { Garnish, Spice, Street, is_within_reach, wok }
 import ./toss { Toss }
 
 // How long the steam takes to carry a fallen tangle back to the wok.
@@ -25,13 +25,15 @@ pub type Game {
 }
   claim match @place {
     :flying(flight) => flight.arc.start <= @time < flight.arc.start + flight.ticks
-      and flight.ticks <= longest_flight
       and is_truthful(flight, @street)
       and (if flight.ending is :caught(index) { 0 <= index < @street.trays.size })
     :riding(index) => 0 <= index < @street.trays.size
     :returning(_, since) => since <= @time < since + return_ticks
     :in_wok | :on_plate => true
   }
+  // Each toss starts plain, and no spice is counted twice.
+  claim if @place is :in_wok { @seasoning.is_empty() }
+  claim has_no_repeats(@seasoning)
 
 pub fn Game.new(take street: Street) -> Game { Game { street } }
 
@@ -85,6 +87,22 @@ pub fn Game.preview(self) -> Flight? {
   }
 }
 
+// The spices that going now would add, which the preview puts hoops round.
+pub fn Game.ringed(self) -> List<Garnish> {
+  claim terminates
+  claim never panics
+  claim every garnish: Garnish {
+    result.has(garnish)
+      == (@street.garnishes.has(garnish)
+        and not @seasoning.has(garnish.spice)
+        and @preview() is some(flight)
+        and passes_near(flight.arc, flight.ticks, garnish))
+  }
+
+  flight = @preview() else return []
+  @street.garnishes.filter(garnish => flight.gathers(garnish) and not @seasoning.has(garnish.spice))
+}
+
 // Jumps, if there's anything to jump from.
 pub fn Game.go(edit self) {
   claim terminates
@@ -132,6 +150,13 @@ pub fn Game.tick(edit self) {
 
   claim if old @place is :in_wok | :riding(_) | :on_plate { @place == old @place }
 
+  // A spice is gathered just when a jump comes within reach of it, and is kept until the wok.
+  claim if old @place is :flying(flight) {
+    is_gathered_at(flight.arc.at(@time - flight.arc.start), @street, old @seasoning, @seasoning)
+  } else {
+    @seasoning == old @seasoning or @place is :in_wok
+  }
+
   time = Time.of(@time + 1) else run_out_of_time()
   if @place is :flying(flight) {
     gather(edit @seasoning, @street, flight.arc.at(time - flight.arc.start))
@@ -147,11 +172,13 @@ pub fn Game.tick(edit self) {
   if @place is :in_wok { @seasoning.clear() }
 }
 
-fn run_out_of_time() -> never { panic("this street has been open for five hundred years") }
+pub fn run_out_of_time() -> never { panic("this street has been open for five hundred years") }
 
 fn gather(edit seasoning: List<Spice>, street: Street, point: Vector) {
   proved require point.is_within(10 * town_limit)
+  proved require has_no_repeats(seasoning)
   claim never panics
+  claim has_no_repeats(seasoning) and is_gathered_at(point, street, old seasoning, seasoning)
 
   for garnish in street.garnishes {
     if garnish.is_near(point) and not seasoning.has(garnish.spice) { seasoning.push(garnish.spice) }
@@ -163,5 +190,22 @@ fn place_after(flight: Flight) -> Place {
     :caught(index) => :riding(index)
     :served => :on_plate
     :bumped | :fell => :returning(flight.end(), flight.arc.start + flight.ticks)
+  }
+}
+
+spec fn is_gathered_at(point: Vector, street: Street, before: [Spice], after: [Spice]) -> Bool {
+  every spice: Spice {
+    after.has(spice) == (before.has(spice) or hangs_near(spice, street, point))
+  }
+}
+
+pub spec fn hangs_near(spice: Spice, street: Street, point: Vector) -> Bool {
+  opaque
+  any garnish in street.garnishes { garnish.spice == spice and is_within_reach(point, garnish) }
+}
+
+spec fn has_no_repeats(seasoning: [Spice]) -> Bool {
+  every later in 0..seasoning.size {
+    every earlier in 0..later { seasoning[earlier] != seasoning[later] }
   }
 }

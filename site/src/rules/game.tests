@@ -67,6 +67,26 @@ test "a spice is gathered once, by a jump that comes within 36 pixels of it" {
   expect game.seasoning == [:garlic, :chilli]
 }
 
+test "the preview rings only the spices that the jump would add" {
+  var game = two_hops()
+  expect game.ringed().map(garnish => garnish.spice) == [:garlic]
+  game.go()
+  expect game.ringed().is_empty()
+  game.wait(80)
+  expect game.ringed().map(garnish => garnish.spice) == [:chilli]
+}
+
+test "a spice that's been gathered isn't ringed again" {
+  // This toss covers 40 pixels, so its first two jumps both pass the garlic.
+  lid = Tray { carrier: :bystander, home: pixels(230, 215) }
+  var game = Game(Street { ..two_hops().street, trays: [lid] })
+  game.aim(Toss { ..hop, reach: 1 })
+  game.go()
+  game.wait(80)
+  flight = game.preview() else panic("there's a jump from a tray")
+  expect flight.gathers(game.street.garnishes[0]) and game.ringed().is_empty()
+}
+
 test "spices are put back after a fall" {
   var game = two_hops()
   game.aim(Toss { ..hop, reach: 1 })

@@ -23,8 +23,16 @@ const gathering_reach = 36 * pixel
 pub data Garnish { spice: Spice, at: Spot }
 
 pub fn Garnish.is_near(self, point: Vector) -> Bool {
+  claim result == is_within_reach(point, self)
+
   gap = point.minus(@at)
   gap.x * gap.x + gap.y * gap.y <= gathering_reach * gathering_reach
+}
+
+pub spec fn is_within_reach(point: Vector, garnish: Garnish) -> Bool {
+  opaque
+  (across, up) = (point.x - garnish.at.x, point.y - garnish.at.y)
+  across * across + up * up <= 36 * pixel * 36 * pixel
 }
 
 pub data Street {

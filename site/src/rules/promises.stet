@@ -1,0 +1,75 @@
+// What the game promises about a whole jump, where game.stet speaks of one tick at a time. The page
+// never calls these functions. Each plays the real game, so that its claims can say how that ends.
+import ./flight { Age, Arc, Flight, passes_near }
+import ./game { Game, Place, hangs_near, run_out_of_time }
+import ./street { Spice, Street }
+import ./toss { Toss }
+
+// Goes, and then presses everything on every tick until the jump is over.
+pub fn after_jump(start: Game, meddling: Toss) -> Game {
+  claim terminates
+  claim never panics except [run_out_of_time]
+  claim result.toss == start.toss
+
+  // It ends when the preview said that it would, and in the way that it said.
+  claim if start.preview() is some(flight) {
+    result.time == start.time + flight.ticks and is_outcome_of(flight, result.place)
+  }
+
+  // It gathers every spice that the preview rings, and no other.
+  claim every spice: Spice {
+    result.seasoning.has(spice)
+      == (start.seasoning.has(spice) or any garnish in start.ringed() { garnish.spice == spice })
+  }
+
+  flight = start.preview() else return start
+  var game = start
+  game.go()
+  while game.place is :flying(_) {
+    invariant identical(game.street, start.street) and game.toss == start.toss
+    invariant start.time <= game.time <= start.time + flight.ticks
+    invariant if game.time < start.time + flight.ticks {
+      game.place == :flying(flight)
+    } else {
+      is_outcome_of(flight, game.place)
+    }
+
+    invariant every spice: Spice {
+      game.seasoning.has(spice)
+        == (start.seasoning.has(spice)
+          or finds(spice, start.street, flight.arc, game.time - start.time))
+    }
+
+    decreases start.time + flight.ticks - game.time
+
+    spec age = game.time - start.time
+    proof one_tick_further(start.street, flight.arc, age, age + 1)
+    game.aim(meddling)
+    game.go()
+    game.give_up()
+    game.tick()
+  }
+
+  game
+}
+
+spec fn is_outcome_of(flight: Flight, place: Place) -> Bool {
+  match flight.ending {
+    :caught(index) => place == :riding(index)
+    :served => place == :on_plate
+    :bumped | :fell => place is :returning(_, _)
+  }
+}
+
+spec fn finds(spice: Spice, street: Street, arc: Arc, ticks: Age) -> Bool {
+  opaque
+  any garnish in street.garnishes { garnish.spice == spice and passes_near(arc, ticks, garnish) }
+}
+
+proof fn one_tick_further(street: Street, arc: Arc, age: Age, next: Age) {
+  require next == age + 1
+  claim every spice: Spice {
+    finds(spice, street, arc, next)
+      == (finds(spice, street, arc, age) or hangs_near(spice, street, arc.at(next)))
+  }
+}
