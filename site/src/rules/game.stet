@@ -1,6 +1,6 @@
 // One visit to a street. The player can only aim and go, and the rest is the passing of time.
 import ./flight { Arc, Ending, Flight, catching_reach, follow, is_truthful, passes_near }
-import ./space { Time, Vector, town_limit }
+import ./space { Time, Vector, ticks_per_second, town_limit }
 import ./street { Garnish, Spice, Street, is_within_reach, wok }
 import ./toss { Toss }
 
@@ -35,7 +35,11 @@ pub type Game {
   claim if @place is :in_wok { @seasoning.is_empty() }
   claim has_no_repeats(@seasoning)
 
-pub fn Game.new(take street: Street) -> Game { Game { street } }
+pub fn Game.new(take street: Street) -> Game {
+  claim identical(result.street, street) and result.place == :in_wok and result.time == 0
+
+  Game { street }
+}
 
 // Where the morning glory is. On its way back to the wok, this is where its jump ended.
 pub fn Game.position(self) -> Vector {
@@ -120,7 +124,11 @@ pub fn Game.go(edit self) {
 pub fn Game.give_up(edit self) {
   claim never panics
   claim identical(self, Game { ..old self, place: @place })
-  claim if old @place is :riding(_) { @place is :returning(_, _) } else { @place == old @place }
+  claim if old @place is :riding(_) {
+    @place == :returning(old @position(), @time)
+  } else {
+    @place == old @place
+  }
 
   if @place is :riding(_) { @place = :returning(@position(), @time) }
 }
@@ -157,7 +165,7 @@ pub fn Game.tick(edit self) {
     @seasoning == old @seasoning or @place is :in_wok
   }
 
-  time = Time.of(@time + 1) else run_out_of_time()
+  time = Time.of(@time + 1) else run_out_of_time(@time)
   if @place is :flying(flight) {
     gather(edit @seasoning, @street, flight.arc.at(time - flight.arc.start))
   }
@@ -172,7 +180,12 @@ pub fn Game.tick(edit self) {
   if @place is :in_wok { @seasoning.clear() }
 }
 
-pub fn run_out_of_time() -> never { panic("this street has been open for five hundred years") }
+// This is the game's only panic.
+pub fn run_out_of_time(time: Time) -> never {
+  proved require time >= 500 * 365 * 24 * 60 * 60 * ticks_per_second
+
+  panic("this street has been open for five hundred years")
+}
 
 fn gather(edit seasoning: List<Spice>, street: Street, point: Vector) {
   proved require point.is_within(10 * town_limit)

@@ -1,3 +1,4 @@
+import ./promises
 import ./space { pixels }
 import ./street { Garnish, Lanterns }
 import ./traffic { Tray }
@@ -53,6 +54,16 @@ test "a fall returns to the wok, with the toss as it was" {
   expect game.place is :returning(_, _)
   game.wait(return_ticks)
   expect game.place == :in_wok and game.toss == Toss { ..hop, reach: 1 }
+}
+
+test "a bump returns to the wok too, whatever is pressed on the way" {
+  // The hop reaches the lanterns' near side, at 244 pixels, on its 27th tick.
+  lanterns = Lanterns { bottom: pixels(270, 300), count: 1 }
+  var game = Game(Street { ..two_hops().street, lanterns: [lanterns] })
+  game.aim(hop)
+  expect game.preview()?.ending == :bumped
+  fallen = promises.after_fall(game, Toss {})
+  expect (fallen.place, fallen.toss, fallen.time) == (Place.in_wok, hop, 27 + return_ticks)
 }
 
 test "a spice is gathered once, by a jump that comes within 36 pixels of it" {

@@ -1,7 +1,8 @@
-// What the game promises about a whole jump, where game.stet speaks of one tick at a time. The page
-// never calls these functions. Each plays the real game, so that its claims can say how that ends.
+// What the game promises about a whole jump and a whole fall, where game.stet speaks of one tick.
+// The page never calls these. Each plays the real game, so that its claims can say how that ends.
 import ./flight { Age, Arc, Flight, passes_near }
-import ./game { Game, Place, hangs_near, run_out_of_time }
+import ./game { Game, Place, hangs_near, return_ticks, run_out_of_time }
+import ./space { ticks_per_second }
 import ./street { Spice, Street }
 import ./toss { Toss }
 
@@ -9,7 +10,7 @@ import ./toss { Toss }
 pub fn after_jump(start: Game, meddling: Toss) -> Game {
   claim terminates
   claim never panics except [run_out_of_time]
-  claim result.toss == start.toss
+  claim identical(result.street, start.street) and result.toss == start.toss
 
   // It ends when the preview said that it would, and in the way that it said.
   claim if start.preview() is some(flight) {
@@ -45,6 +46,39 @@ pub fn after_jump(start: Game, meddling: Toss) -> Game {
     spec age = game.time - start.time
     proof one_tick_further(start.street, flight.arc, age, age + 1)
     game.aim(meddling)
+    game.go()
+    game.give_up()
+    game.tick()
+  }
+
+  game
+}
+
+// Goes, and if that ends in a fall, presses everything but the aim until the fall is over too.
+pub fn after_fall(start: Game, meddling: Toss) -> Game {
+  claim terminates
+  claim never panics except [run_out_of_time]
+
+  // A miss costs nothing but the spices, and less than two seconds once the jump has ended.
+  claim if start.preview() is some(flight) and flight.ending is :bumped | :fell {
+    result.place == :in_wok
+      and result.toss == start.toss
+      and result.seasoning.is_empty()
+      and identical(result.street, start.street)
+      and result.time < start.time + flight.ticks + 2 * ticks_per_second
+  }
+
+  // Slipping off a tray leads to the wok too.
+  claim if start.place is :returning(_, _) { result.place == :in_wok and result.toss == start.toss }
+
+  var game = after_jump(start, meddling)
+  :returning(from, since) = game.place else return game
+  while game.place is :returning(_, _) {
+    invariant identical(game.street, start.street) and game.toss == start.toss
+    invariant game.place == :returning(from, since) or game.place == :in_wok
+    invariant game.time <= since + return_ticks
+    decreases since + return_ticks - game.time
+
     game.go()
     game.give_up()
     game.tick()
