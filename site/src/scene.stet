@@ -52,12 +52,27 @@ pub type Scene {
   arrival: Int = 0,
   landing_offset: Point = Point {},
 }
+  // The street that's played is the one whose recipe is proved to get across.
+  claim identical(@game.street, @order.street)
 
 pub fn Scene.new(order: Order) -> Scene { Scene { order, game: Game(order.street) } }
 
-pub fn Scene.aim(edit self, toss: Toss) { @game.aim(toss) }
+pub fn Scene.aim(edit self, toss: Toss) {
+  claim @game.toss == (if @game.place is :in_wok { toss } else { old @game.toss })
+  claim @game.place == old @game.place and @game.time == old @game.time
+
+  @game.aim(toss)
+}
 
 pub fn Scene.go(edit self) {
+  // The jump is the one on the screen, however much of the next tick has gone by.
+  claim match (old @game).preview() {
+    some(flight) => @game.place == :flying(flight)
+    none => @game.place == old @game.place
+  }
+
+  claim @game.toss == old @game.toss and @game.time == old @game.time
+
   before = @game.place
   @game.go()
   if @survey.toss != @game.toss { @survey = Survey(@game.toss) }
@@ -65,12 +80,19 @@ pub fn Scene.go(edit self) {
 }
 
 pub fn Scene.give_up(edit self) {
+  claim @game.toss == old @game.toss
+  claim if old @game.place is not :riding(_) { @game.place == old @game.place }
+
   before = @game.place
   @game.give_up()
   @note_move(before)
 }
 
 pub fn Scene.advance(edit self, seconds: F64) {
+  // Only the player chooses when to go, and what the toss is.
+  claim @game.toss == old @game.toss
+  claim if old @game.place is :in_wok | :riding(_) | :on_plate { @game.place == old @game.place }
+
   wanted_pace = if @game.place is :riding(_) and @prospect() == :golden { gentle_pace } else { 1.0 }
   @pace += (wanted_pace - @pace) * min(seconds * 12.0, 1.0)
   @lag += seconds * @pace * F64(ticks_per_second)
@@ -89,6 +111,10 @@ pub fn Scene.is_stranded(self) -> Bool {
 }
 
 pub fn Scene.prospect(self) -> Prospect {
+  // The dots are green or gold just when the jump lands.
+  claim (result != :poor)
+    == (@game.preview() is some(flight) and flight.ending is :caught(_) | :served)
+
   ending = @game.preview()?.ending else return :poor
   if ending is :bumped | :fell { return :poor }
   :riding(tray) = @game.place else return :golden

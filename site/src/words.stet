@@ -23,6 +23,14 @@ pub fn situation(scene: Scene) -> Text {
 
 // The dotted preview, in words.
 pub fn forecast(game: Game) -> Text? {
+  claim (result is none) == (game.preview() is none)
+
+  // The button says that a jump lands, or that it reaches the plate, just when it does.
+  claim if result is some(words) and game.preview() is some(flight) {
+    words.starts_with("lands") == (flight.ending is :caught(_) | :served)
+      and (words == "lands on the plate!") == (flight.ending is :served)
+  }
+
   match (try game.preview()).ending {
     :caught(index) => "lands on the {name_of(game.street.trays[index].carrier)}"
     :served => "lands on the plate!"

@@ -3,7 +3,7 @@
 import ./space { Time, Vector, pixel, town_limit }
 import ./street { Garnish, Street, is_within_reach, wok }
 import ./toss { Toss }
-import ./traffic { Tray }
+import ./traffic { Tray, comes_round_again, cycle }
 
 pub const gravity = 16
 
@@ -119,13 +119,14 @@ pub spec fn is_truthful(flight: Flight, street: Street) -> Bool {
     and ends_as(street, flight.arc, flight.ticks, flight.ending)
 }
 
-// If several things are met on one tick, the kindest of them counts.
+// If several things are met on one tick, the kindest counts, and of two trays the first.
 spec fn ends_as(street: Street, arc: Arc, age: Int, ending: Ending) -> Bool {
   match ending {
     :served => meets_plate(arc, age, street.plate)
     :caught(index) => 0 <= index < street.trays.size
       and meets_tray(arc, age, street.trays[index])
       and not meets_plate(arc, age, street.plate)
+      and every earlier in 0..index { not meets_tray(arc, age, street.trays[earlier]) }
     :bumped => meets_a_lantern(street, arc, age) and not meets_a_dish(street, arc, age)
     :fell => meets_road(arc, age)
       and not meets_a_lantern(street, arc, age)
@@ -168,4 +169,36 @@ pub spec fn passes_near(arc: Arc, ticks: Age, garnish: Garnish) -> Bool {
 spec fn is_near_at(arc: Arc, age: Age, garnish: Garnish) -> Bool {
   opaque
   is_within_reach(arc.at(age), garnish)
+}
+
+// The same jump, made a cycle later, ends in the same way.
+pub proof fn ends_alike(street: Street, first: Flight, second: Flight) {
+  require is_truthful(first, street) and is_truthful(second, street)
+  require is_a_cycle_before(first.arc, second.arc)
+  claim second.ticks == first.ticks and second.ending == first.ending
+
+  age = min(first.ticks, second.ticks)
+  meets_alike(street, first.arc, second.arc, age)
+  prove meets_a_dish(street, first.arc, age) == meets_a_dish(street, second.arc, age)
+  prove meets_a_lantern(street, first.arc, age) == meets_a_lantern(street, second.arc, age)
+  prove is_in_open_air(street, first.arc, age) == is_in_open_air(street, second.arc, age)
+  prove is_in_open_air(street, first.arc, age) == (age < first.ticks)
+  prove is_in_open_air(street, second.arc, age) == (age < second.ticks)
+}
+
+spec fn is_a_cycle_before(first: Arc, second: Arc) -> Bool {
+  second.from == first.from
+    and second.velocity == first.velocity
+    and second.start == first.start + cycle
+}
+
+proof fn meets_alike(street: Street, first: Arc, second: Arc, age: Age) {
+  require is_a_cycle_before(first, second) and age >= 1
+  claim second.at(age) == first.at(age) and second.at(age - 1) == first.at(age - 1)
+  claim every tray in street.trays {
+    meets_tray(second, age, tray) == meets_tray(first, age, tray)
+  } by {
+    comes_round_again(tray, first.start + age, second.start + age)
+    comes_round_again(tray, first.start + age - 1, second.start + age - 1)
+  }
 }

@@ -33,7 +33,7 @@ pub type Game {
   }
   // Each toss starts plain, and no spice is counted twice.
   claim if @place is :in_wok { @seasoning.is_empty() }
-  claim has_no_repeats(@seasoning)
+  claim has_no_repeats(@seasoning) and @seasoning.size <= 3
 
 pub fn Game.new(take street: Street) -> Game {
   claim identical(result.street, street) and result.place == :in_wok and result.time == 0

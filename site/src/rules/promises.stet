@@ -1,10 +1,11 @@
 // What the game promises about a whole jump and a whole fall, where game.stet speaks of one tick.
 // The page never calls these. Each plays the real game, so that its claims can say how that ends.
-import ./flight { Age, Arc, Flight, passes_near }
+import ./flight { Age, Arc, Flight, ends_alike, passes_near }
 import ./game { Game, Place, hangs_near, return_ticks, run_out_of_time }
 import ./space { ticks_per_second }
-import ./street { Spice, Street }
+import ./street { Spice, Street, wok }
 import ./toss { Toss }
+import ./traffic { comes_round_again }
 
 // Goes, and then presses everything on every tick until the jump is over.
 pub fn after_jump(start: Game, meddling: Toss) -> Game {
@@ -85,6 +86,53 @@ pub fn after_fall(start: Game, meddling: Toss) -> Game {
   }
 
   game
+}
+
+// Lets a jump go by, and waits for sixteen seconds.
+pub fn after_waiting(start: Game) -> Game {
+  claim terminates
+  claim never panics except [run_out_of_time]
+
+  // No chance is ever lost. The very same jump is on offer again.
+  claim if start.preview() is some(missed) {
+    result.preview() is some(flight)
+      and flight.arc.from == missed.arc.from
+      and flight.arc.velocity == missed.arc.velocity
+      and flight.ticks == missed.ticks
+      and flight.ending == missed.ending
+  }
+
+  missed = start.preview() else return start
+  var game = start
+  for waited in 0..16 * ticks_per_second {
+    invariant identical(game.street, start.street) and game.toss == start.toss
+    invariant game.place == start.place and game.time == start.time + waited
+
+    game.tick()
+  }
+
+  if start.place is :riding(index) {
+    proof comes_round_again(start.street.trays[index], start.time, game.time)
+  }
+
+  if game.preview() is some(flight) {
+    proof ends_alike(start.street, missed, flight)
+  }
+
+  game
+}
+
+// At every point, a later jump is the cook's own arc, carried along at the speed of its tray.
+pub proof fn every_jump_repeats_the_toss(cooking: Game, rider: Game, age: Age) {
+  require cooking.place is :in_wok and rider.toss == cooking.toss
+  claim if cooking.preview() is some(toss)
+      and rider.preview() is some(jump)
+      and rider.place is :riding(index) {
+    (now, next) =
+      (rider.street.trays[index].at(rider.time), rider.street.trays[index].at(rider.time + 1))
+    jump.arc.at(age).x == now.x + (toss.arc.at(age).x - wok.x) + (next.x - now.x) * age
+      and jump.arc.at(age).y == now.y + (toss.arc.at(age).y - wok.y) + (next.y - now.y) * age
+  }
 }
 
 spec fn is_outcome_of(flight: Flight, place: Place) -> Bool {

@@ -1,6 +1,6 @@
 // The trays, and how they move. Where a tray is depends only on the time, so nothing that the
 // player does can change the traffic, and a preview can know where it's going to be.
-import ./space { Spot, Time, Vector, pixel }
+import ./space { Spot, Vector, pixel, ticks_per_second }
 
 // All the traffic repeats after this many ticks, which is sixteen seconds.
 pub const cycle = 960
@@ -66,9 +66,16 @@ fn Tray.along_route(self, ticks: Int) -> Vector {
   @home.plus(Vector { x: cruise.x * steps / full_speed, y: cruise.y * steps / full_speed })
 }
 
-// A vehicle that was missed is back a cycle later, in the same place and with the same motion.
-pub proof fn comes_round_again(tray: Tray, time: Time, later: Int) {
-  require later == time + cycle
+// A vehicle that was missed is back in sixteen seconds, in the same place and with the same motion.
+pub proof fn comes_round_again(tray: Tray, time: Size, later: Int) {
+  require later == time + 16 * ticks_per_second
   claim tray.at(later) == tray.at(time)
   claim tray.motion(later) == tray.motion(time)
+
+  phase_repeats(tray, time, later)
+}
+
+proof fn phase_repeats(tray: Tray, time: Size, later: Int) {
+  require later == time + cycle
+  claim tray.phase(later) == tray.phase(time) and tray.phase(later + 1) == tray.phase(time + 1)
 }
