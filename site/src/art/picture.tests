@@ -1,10 +1,11 @@
 // Reads the canvas back, and compares it with what the rules say. Nothing here asks the drawing
 // code where a thing should be.
-import test_tabs { BrowserTab, TestColor, wait }
+import test_tabs { BrowserTab, TestColor, css, wait }
 import ./point { Point }
-import ../helpers { canvas, open_game }
+import ../helpers { aim, canvas, forecast, open_game, status }
+import ../rules/flight { Ending, Flight }
 import ../rules/game { Game }
-import ../rules/menu { Order }
+import ../rules/menu { Order, recipe_for }
 import ../rules/space { Vector, pixels }
 import ../rules/street { Spice }
 import ../rules/toss { Toss }
@@ -15,6 +16,7 @@ with test_tabs
 const berry = TestColor { r: 224, g: 92, b: 120, a: 255 }
 const cream = TestColor { r: 255, g: 249, b: 233, a: 255 }
 const gold = TestColor { r: 247, g: 193, b: 66, a: 255 }
+const jade = TestColor { r: 63, g: 174, b: 146, a: 255 }
 const steel = TestColor { r: 220, g: 230, b: 232, a: 255 }
 
 // A test can't see the page's own game, so it plays a second one in step with it.
@@ -43,6 +45,15 @@ fn Visit.wait_until(edit self, is_ready: fn(Scene) -> Bool) {
   // A small window is quicker to paint.
   @tab.resize(480, 360)
   wait(100ms * frames)
+}
+
+fn Visit.go(edit self) {
+  @tab.press("space")
+  @scene.go()
+}
+
+fn Visit.preview(self) -> Flight {
+  @scene.game.preview() else panic("there's nothing to jump from")
 }
 
 // Paints the whole street at full size. A dialog keeps any time from passing meanwhile.
@@ -126,4 +137,134 @@ test "the trays, the plate, the lanterns and the spices are drawn where a jump m
     (place, color) = mark_of(garnish.spice)
     expect is_like(visit.color(garnish.at.plus(place)), color)
   }
+}
+
+fn dots_of(flight: Flight) -> List<Vector> {
+  List.filled_by((flight.ticks - 1) / 5, dot => flight.arc.at(5 * (dot + 1)))
+}
+
+// The first few dots are behind the morning glory, and the last few behind the mark of the ending.
+// In a steep jump, some are behind later dots too.
+fn uncovered_dots(flight: Flight) -> List<Vector> {
+  dots = dots_of(flight)
+  var uncovered = List<Vector>()
+  for index, dot in dots {
+    if is_close(dot, flight.arc.from, 50, 60) or is_close(dot, flight.end(), 22, 22) { continue }
+    if not dots[index + 1..].any(later => is_close(dot, later, 7, 7)) { uncovered.push(dot) }
+  }
+
+  expect uncovered.size >= 4
+  uncovered
+}
+
+// A dot may cover a little of a hoop, or look like a little of one.
+fn Visit.has_hoop(self, middle: Vector, radius: Int) -> Bool {
+  compass = [(100, 0), (71, 71), (0, 100), (-71, 71), (-100, 0), (-71, -71), (0, -100), (71, -71)]
+  compass.count(((x, y)) => @color(middle.plus(Vector { x: x * radius, y: y * radius })) == gold)
+    >= 5
+}
+
+fn is_clear_of_dots(place: Vector, flight: Flight) -> Bool {
+  not is_close(place, flight.end(), 16, 16)
+    and not dots_of(flight).any(dot => is_close(place, dot, 8, 8))
+}
+
+fn halfway(one: TestColor, other: TestColor) -> TestColor {
+  TestColor { r: (one.r + other.r) / 2, g: (one.g + other.g) / 2, b: (one.b + other.b) / 2 }
+}
+
+// The ghost is half see-through, so this goes, and compares it with the street that it was over.
+fn Visit.go_expecting_ghost(edit self, tray: Tray) {
+  flight = @preview()
+  meeting = tray.at(@scene.game.time + flight.ticks)
+  inside = either_side(meeting, 36, depth: 3).filter(place => is_clear_of_dots(place, flight))
+  outside = either_side(meeting, 54, depth: 3).filter(place => is_clear_of_dots(place, flight))
+  expect not inside.is_empty() and not outside.is_empty()
+  (ghost, beside) = (@colors(inside), @colors(outside))
+
+  @go()
+  @look()
+  expect @colors(outside) == beside
+  bare = @colors(inside)
+  for index, seen in ghost { expect is_like(seen, halfway(bare[index], glaze_of(tray))) }
+
+  // A ghost that's over a real tray can't be seen, which is always so for a lid that stands still.
+  expect (ghost == bare) == (tray.carrier is :bystander)
+}
+
+// The cook's toss on Grand Parade is (1.7, 7.84) pixels a tick. These were worked out by hand.
+const parade_jumps: List<(Vector, Text)> = [
+  (Vector { x: 170, y: 784 }, "bus"),
+  (Vector { x: 510, y: 784 }, "hoist"),
+  (Vector { x: 170, y: 1064 }, "skytrain"),
+  (Vector { x: 630, y: 784 }, "pot lid"),
+  (Vector { x: 170, y: 784 }, "bicycle"),
+  (Vector { x: -90, y: 784 }, "plate!"),
+]
+
+test "from the wok, a bus, a hoist, the skytrain, a pot lid and a bicycle, the preview is true" {
+  set_time_limit(180s)
+  (street, recipe) = (Order.grand_parade.street, recipe_for(:grand_parade))
+  var visit = Visit(:grand_parade, recipe.toss)
+  for jump, (velocity, landing) in parade_jumps {
+    visit.wait_until(scene => scene.game.time >= recipe.times[jump] - 2)
+    visit.look()
+    flight = visit.preview()
+    expect flight.arc.velocity == velocity
+    expect forecast(visit.tab) == "lands on the {landing}"
+      and visit.tab.count(css(".go.ready")) == 1
+    for dot in uncovered_dots(flight) { expect visit.color(dot) == gold }
+    expect visit.has_hoop(flight.end(), if flight.ending is :served { 16 } else { 11 })
+
+    ringed = street.garnishes.filter(garnish => visit.has_hoop(garnish.at, 28))
+    promised = visit.scene.game.seasoning + ringed.map(garnish => garnish.spice)
+    if flight.ending is :caught(index) {
+      visit.go_expecting_ghost(street.trays[index])
+    } else {
+      visit.go()
+    }
+
+    visit.wait_until(scene => scene.game.place is not :flying(_))
+    expect visit.scene.game.seasoning == promised
+    expect visit.tab.texts(css(".sign p")) == ["Street 8 of 8 · {promised.size} of 3 spices"]
+  }
+
+  expect visit.scene.game.place == :on_plate and visit.scene.game.seasoning.size == 3
+}
+
+// Tosses at the first chance of a catch, and rides until a jump would end as `ending` says.
+fn Visit.ride_until(edit self, ending: Ending) {
+  @wait_until(scene => scene.game.preview()?.ending is some(:caught(_)))
+  @go()
+  @wait_until(scene => scene.game.preview()?.ending == ending and scene.ticks_in_place() > 40.0)
+}
+
+test "a miss and a bump each have white dots that stop at a cross, and the button says which" {
+  set_time_limit(120s)
+  (ending, words) = each((Ending.bumped, "bumps a lantern"), (Ending.fell, "misses"))
+  var visit = Visit(:lantern_market, Toss { reach: 15, height: 28 })
+  visit.ride_until(ending)
+  visit.look()
+  flight = visit.preview()
+  expect forecast(visit.tab) == words and visit.tab.count(css(".go.ready")) == 0
+  for dot in uncovered_dots(flight) { expect visit.color(dot) == cream }
+  cross = either_side(flight.end(), 5, depth: 5) + either_side(flight.end(), 5, depth: -5)
+  expect visit.colors(cross) == [berry; 4] and not visit.has_hoop(flight.end(), 11)
+
+  next_dot = flight.arc.at((flight.ticks / 5 + 1) * 5)
+  expect visit.color(next_dot) != cream
+  visit.go()
+  visit.wait_until(scene => scene.game.place is not :flying(_))
+  expect status(visit.tab).starts_with("No harm done.")
+  visit.wait_until(scene => scene.game.place is :in_wok)
+  expect visit.tab.is_visible("Toss") and aim(visit.tab) == ["15", "28"]
+}
+
+test "a landing that gets you nowhere has green dots" {
+  set_time_limit(120s)
+  var visit = Visit(:bus_stop_lane, Toss {})
+  visit.ride_until(:caught(1))
+  visit.look()
+  expect forecast(visit.tab) == "lands on the bus" and visit.tab.count(css(".go.ready")) == 0
+  for dot in uncovered_dots(visit.preview()) { expect visit.color(dot) == jade }
 }
