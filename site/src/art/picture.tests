@@ -16,7 +16,9 @@ with test_tabs
 const berry = TestColor { r: 224, g: 92, b: 120, a: 255 }
 const cream = TestColor { r: 255, g: 249, b: 233, a: 255 }
 const gold = TestColor { r: 247, g: 193, b: 66, a: 255 }
+const ink = TestColor { r: 44, g: 53, b: 71, a: 255 }
 const jade = TestColor { r: 63, g: 174, b: 146, a: 255 }
+const stem_green = TestColor { r: 134, g: 209, b: 90, a: 255 }
 const steel = TestColor { r: 220, g: 230, b: 232, a: 255 }
 
 // A test can't see the page's own game, so it plays a second one in step with it.
@@ -26,7 +28,6 @@ fn Visit.new(order: Order, toss: Toss) -> Visit {
   tab = open_game(width: 480, height: 360)
   tab.press("s")
   tab.click("Go to {order.title}")
-  tab.press("z")
   tab.type("Reach", "{toss.reach}")
   tab.type("Height", "{toss.height}")
   var scene = Scene(order)
@@ -56,13 +57,26 @@ fn Visit.preview(self) -> Flight {
   @scene.game.preview() else panic("there's nothing to jump from")
 }
 
-// Paints the whole street at full size. A dialog keeps any time from passing meanwhile.
+// Paints the whole street at full size.
 fn Visit.look(edit self) {
+  @tab.press("z")
+  @paint(@scene.game.street.plate.x / 100 + 340, 1040, shows_all: true)
+  @tab.press("z")
+}
+
+// A dialog keeps any time from passing while the frame is painted.
+fn Visit.paint(
+  edit self,
+  width: Int,
+  height: Int,
+  pixel_ratio: F64 = 1.0,
+  shows_all: Bool = false,
+) {
   @tab.press("s")
-  @tab.resize(@scene.game.street.plate.x / 100 + 340, 1040)
+  @tab.resize(width, height, pixel_ratio: pixel_ratio)
   wait(100ms)
   box = @tab.bounding_box(canvas())
-  @scene.move_camera(0.1, Point(box.width.round(), box.height.round()), shows_all: true)
+  @scene.move_camera(0.1, Point(box.width.round(), box.height.round()), shows_all: shows_all)
   @tab.press("escape")
 }
 
@@ -267,4 +281,51 @@ test "a landing that gets you nowhere has green dots" {
   visit.look()
   expect forecast(visit.tab) == "lands on the bus" and visit.tab.count(css(".go.ready")) == 0
   for dot in uncovered_dots(visit.preview()) { expect visit.color(dot) == jade }
+}
+
+// Where the rules put the morning glory, in a frame that may fall between two ticks.
+fn Visit.position(self) -> Vector {
+  var next = copy @scene.game
+  next.tick()
+  step = next.position().minus(@scene.game.position())
+  percent = (@scene.lag * 100.0).to_int_clamped(0, 100)
+  @scene.game.position().plus(Vector { x: step.x * percent / 100, y: step.y * percent / 100 })
+}
+
+// Its face is light green, with a dark eye to either side of the middle.
+fn Visit.has_face_at(self, middle: Vector) -> Bool {
+  @color(middle) == stem_green and @colors(either_side(middle, 7)) == [ink; 2]
+}
+
+test "the morning glory sits where its dots begin, and flies through them" {
+  set_time_limit(120s)
+  (street, recipe) = (Order.bus_stop_lane.street, recipe_for(:bus_stop_lane))
+  seat = pixels(0, 16)
+  var visit = Visit(:bus_stop_lane, recipe.toss)
+  for time in recipe.times {
+    visit.wait_until(scene => scene.game.time >= time)
+    visit.look()
+    flight = visit.preview()
+    expect visit.has_face_at(visit.position().plus(seat))
+    visit.go()
+    for age in [20, 45, 70] {
+      visit.wait_until(scene => scene.game.time >= flight.arc.start + age)
+      visit.look()
+      expect visit.color(visit.position()) == stem_green
+    }
+  }
+
+  visit.wait_until(scene => scene.game.place is :on_plate and scene.ticks_in_place() > 30.0)
+  visit.look()
+  expect visit.color(street.plate.plus(seat)) == stem_green
+}
+
+test "on a phone's dense screen, with the camera following, the dots still lead to the plate" {
+  set_time_limit(120s)
+  var visit = Visit(:bus_stop_lane, recipe_for(:bus_stop_lane).toss)
+  visit.ride_until(:served)
+  visit.paint(390, 800, pixel_ratio: 3.0)
+  expect visit.scene.camera.left() > 200.0
+  for dot in uncovered_dots(visit.preview()) { expect visit.color(dot) == gold }
+  expect visit.color(Order.bus_stop_lane.street.plate.plus(pixels(0, -8))) == cream
 }
