@@ -90,6 +90,27 @@ test "a miss returns to the wok, with the aim as it was" {
   expect tab.is_visible("Toss") and aim(tab) == ["1", "15"]
 }
 
+test "a rider jumps as the pointer goes down, before the preview can change" {
+  tab = open_game()
+  jump_to(tab, "bus")
+  expect becomes_true(30s, () => forecast(tab) == "lands on the plate!")
+  tab.point_at(each(canvas(), css(".go")), 20.0, 20.0)
+  tab.pointer_down()
+  expect status(tab) == "Wheee!"
+  expect becomes_true(3s, () => status(tab) == "The waiter catches you without looking.")
+}
+
+test "a jump waits in the air while the tab is hidden" {
+  tab = open_game()
+  tab.press("space")
+  tab.hide()
+  wait(1m)
+  tab.show()
+  wait(300ms)
+  expect status(tab) == "Wheee!"
+  expect becomes_true(3s, () => status(tab) != "Wheee!")
+}
+
 test "a key that's held down doesn't jump again on landing" {
   tab = open_game()
   expect becomes_true(10s, () => forecast(tab) == "lands on the bus")

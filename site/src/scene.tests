@@ -39,6 +39,20 @@ test "the glinting path follows the jump, and is gone once you're back in the wo
   expect scene.game.place == :in_wok and scene.path.is_empty()
 }
 
+test "after a fall, the steam carries the morning glory from the road to the wok without a skip" {
+  var scene = Scene(:bus_stop_lane)
+  scene.aim(Toss { reach: 1, height: 10 })
+  scene.go()
+  while scene.game.place is not :in_wok {
+    before = scene.hero_point()
+    scene.advance(1.0 / 64.0)
+    step = scene.hero_point() - before
+    expect step.x.hypot(step.y) < 12.0
+  }
+
+  expect scene.hero_point() == Point(190.0, -231.0)
+}
+
 test "a landing is only golden if it gets you somewhere" {
   var scene = Scene(:bus_stop_lane)
   scene.wait_for(:caught(0))

@@ -59,6 +59,25 @@ test "cooking again keeps the aim, and a plainer supper keeps the record" {
     == ["Served, 2 of 3", "Still hungry", "Served, 0 of 3", "Served, 3 of 3"]
 }
 
+test "the page opens at the first street that's waiting, even if a later one has been served" {
+  tab = open_with_progress(`{"spices": {"bus_stop_lane": 0, "bell_alley": 3}}`)
+  expect tab.texts(css(".sign h2")) == ["Baker’s Hoist"]
+}
+
+test "a supper that another tab serves during a jump is kept as well" {
+  tab = open_game()
+  tab.type("Reach", "20")
+  tab.type("Height", "3")
+  jump_to(tab, "bus")
+  expect becomes_true(30s, () => forecast(tab) == "lands on the plate!")
+  tab.press("space")
+  tab.store(:local, "progress", `{"spices": {"bell_alley": 2}}`, is_heard: each(true, false))
+  wait(3s)
+  tab.reload()
+  tab.click("Streets")
+  expect tab.texts(css(".tally")) == ["2 of 8 suppers served, with 2 of 24 spices."]
+}
+
 test "progress that can't be read starts the evening afresh" {
   tab = open_with_progress(each("nonsense", `{"spices": {"bus_stop_lane": 9}}`))
   expect tab.texts(css(".sign h2")) == ["Bus Stop Lane"]
