@@ -198,7 +198,6 @@ proof fn meets_alike(street: Street, first: Arc, second: Arc, age: Age) {
   claim every tray in street.trays {
     meets_tray(second, age, tray) == meets_tray(first, age, tray)
   } by {
-    comes_round_again(tray, first.start + age, second.start + age)
     comes_round_again(tray, first.start + age - 1, second.start + age - 1)
   }
 }
