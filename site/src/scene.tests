@@ -68,6 +68,20 @@ test "a landing is only golden if it gets you somewhere" {
   }
 }
 
+test "a hop from a bus to a bicycle and back again isn't golden both ways" {
+  (tuk_tuk, bus, bicycle) = (0, 1, 6)
+  var scene = Scene(:rush_hour), prospects = List<Prospect>()
+  scene.aim(Toss { reach: 20, height: 7 })
+  for tray in [tuk_tuk, bus, bicycle, bus] {
+    scene.wait_for(:caught(tray))
+    prospects.push(scene.prospect())
+    scene.go()
+  }
+
+  // The plate is three jumps from the bus, and four from the bicycle.
+  expect prospects == [:golden, :golden, :safe, :golden]
+}
+
 test "with the cook's toss, going soon after the dots turn gold crosses every street" {
   order = each(Order.all)
   var scene = Scene(order), golden_frames = 0
