@@ -73,3 +73,16 @@ fn Survey.count_jumps(edit self, trays: Int) {
     }
   }
 }
+
+// Someone who only takes jumps that lead onward never comes back to a tray that they've left.
+pub proof fn never_leads_round(survey: Survey, street: Street, route: [Int], hops: Int) {
+  require 1 <= hops < route.size and every tray in route { 0 <= tray < street.trays.size }
+  require every hop in 0..hops {
+    survey.leads_onward(street, route[hop], :caught(route[hop + 1]))
+  }
+
+  claim survey.leads_onward(street, route[0], :caught(route[hops]))
+  claim route[hops] != route[0]
+
+  if hops > 1 { never_leads_round(survey, street, route, hops - 1) }
+}

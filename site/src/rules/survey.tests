@@ -77,3 +77,32 @@ test "a tray is called a dead end just when no amount of play gets from it to th
   var visited = List<Int>()
   expect survey_of(order.street, toss).is_dead_end(tray) == not can_be_served(rider, edit visited)
 }
+
+fn onward_endings(survey: Survey, street: Street, tray: Int) -> List<Ending> {
+  var endings = List<Ending>()
+  for time in 0..cycle {
+    ending = follow(street, Arc.from_tray(street, tray, survey.toss, time)).ending
+    if not endings.has(ending) { endings.push(ending) }
+  }
+
+  endings.filter(ending => survey.leads_onward(street, tray, ending))
+}
+
+// Whether a rider reaches the plate within so many jumps, whichever of their choices they take.
+fn is_sure_of_supper(choices: [List<Ending>], tray: Int, jumps: Int) -> Bool {
+  if jumps == 0 or choices[tray].is_empty() { return false }
+  choices[tray].all(ending => match ending {
+    :caught(next) => is_sure_of_supper(choices, next, jumps - 1)
+    else => ending == :served
+  })
+}
+
+test "jumps that lead onward reach the plate, except from a dead end" (order: Order, toss: Toss) {
+  set_time_limit(120s)
+  (street, trays) = (order.street, order.street.trays.size)
+  survey = survey_of(street, toss)
+  choices = List.filled_by(trays, tray => onward_endings(survey, street, tray))
+  for tray in 0..trays {
+    expect is_sure_of_supper(choices, tray, trays) == not survey.is_dead_end(tray)
+  }
+}
