@@ -43,13 +43,14 @@ pub fn Survey.extend(edit self, street: Street, ticks: Int) {
 // Until the survey is complete, no tray is called a dead end.
 pub fn Survey.is_dead_end(self, tray: Int) -> Bool { @is_complete() and not @jumps_left.has(tray) }
 
-// The shortest way may need a fluke of timing, so any way that's further across counts as well.
+// The shortest way may need a fluke of timing, so a tray that's as many jumps from the plate counts
+// as well, if it's further across.
 pub fn Survey.leads_onward(self, street: Street, tray: Int, ending: Ending) -> Bool {
   jumps = @jumps_left.get(tray) else return false
   jumps_then = @jumps_after(ending) else return false
   is_further =
     ending is :caught(next) and street.trays[next].midway().x > street.trays[tray].midway().x
-  jumps_then < jumps or is_further
+  jumps_then < jumps or (jumps_then == jumps and is_further)
 }
 
 fn Survey.is_complete(self) -> Bool { @ticks_tried == cycle }
