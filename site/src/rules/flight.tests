@@ -1,5 +1,6 @@
 import ./space { pixels }
 import ./street { Lanterns }
+import ./streets
 import ./traffic { Tray, cycle }
 
 // This rises 200 pixels, and is back at its first height after 100 ticks and 200 pixels.
@@ -28,6 +29,15 @@ test "a tray catches as far as its rim, and no further" {
   flight = follow(street_with([held_at(each(246, 300, 354), 200)]), lob)
   expect flight.ticks == 100 and flight.ending == :caught(0)
   expect follow(street_with([held_at(245, 200), held_at(355, 200)]), lob).ending == :fell
+}
+
+test "a fast jump is caught by the far rim, though it's past that by the end of the tick" {
+  // These come down 47 pixels from the middle of the plate, and 46 from that of a bicycle's lid.
+  (street, tray, toss, time, ending) = each(
+    (streets.skytrain_road, 2, Toss { reach: 28, height: 29 }, 179, Ending.served),
+    (streets.rush_hour, 1, Toss { reach: 23, height: 25 }, 217, Ending.caught(4)),
+  )
+  expect follow(street, Arc.from_tray(street, tray, toss, time)).ending == ending
 }
 
 test "a jump passes up through a tray, and lands on the higher of two" {
