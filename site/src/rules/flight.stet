@@ -161,6 +161,27 @@ spec fn meets_a_lantern(street: Street, arc: Arc, age: Int) -> Bool {
 
 spec fn meets_road(arc: Arc, age: Int) -> Bool { arc.at(age).y <= 70 * pixel }
 
+// However fast they pass each other, a flight that comes down on the plate or a tray lands there
+// and then.
+pub proof fn never_drops_through(street: Street, flight: Flight, age: Age) {
+  require is_truthful(flight, street) and 1 <= age <= flight.ticks
+  require age < flight.ticks or flight.ending is :bumped | :fell
+  claim not comes_down_on(flight.arc, age, street.plate, street.plate)
+  claim every tray in street.trays {
+    time = flight.arc.start + age
+    not comes_down_on(flight.arc, age, tray.at(time - 1), tray.at(time))
+  }
+}
+
+// Whether an arc is over a dish at the very instant, partway through a tick, when it sinks to the
+// dish's height. The widest dish is drawn 50 pixels to either side of its middle.
+spec fn comes_down_on(arc: Arc, age: Int, dish_before: Vector, dish_after: Vector) -> Bool {
+  (before, after) = (arc.at(age - 1), arc.at(age))
+  (above, below) = (before.y - dish_before.y, dish_after.y - after.y)
+  weighted_gap = (before.x - dish_before.x) * below + (after.x - dish_after.x) * above
+  above > 0 and below >= 0 and weighted_gap.abs() <= 50 * pixel * (above + below)
+}
+
 // Whether an arc has come within reach of a spice by the time that it's `ticks` old.
 pub spec fn passes_near(arc: Arc, ticks: Age, garnish: Garnish) -> Bool {
   any age in 1..=ticks { is_near_at(arc, age, garnish) }
