@@ -10,6 +10,10 @@ pub const gravity = 16
 // How far from its middle a tray or the plate still makes a catch.
 pub const catching_reach = 54 * pixel
 
+// A fast jump can come down on a dish, and be out of reach by the end of that tick. So it's also
+// caught if it began the tick inside the rim.
+pub const rim = 50 * pixel
+
 // A jump that sinks to this height is below every tray.
 pub const road_level = 70 * pixel
 
@@ -94,11 +98,14 @@ fn ending_at(street: Street, arc: Arc, age: Int) -> Ending? {
   }
 
   (last, here) = (arc.at(age - 1), arc.at(age))
-  if is_at_or_under(here, street.plate) and last.y > street.plate.y { return :served }
+  if here.y <= street.plate.y and was_over(last.minus(street.plate), here.minus(street.plate)) {
+    return :served
+  }
 
   time = arc.start + age
   for index, tray in street.trays {
-    if is_at_or_under(here, tray.at(time)) and last.y > tray.at(time - 1).y {
+    dish = tray.at(time)
+    if here.y <= dish.y and was_over(last.minus(tray.at(time - 1)), here.minus(dish)) {
       return :caught(index)
     }
   }
@@ -107,8 +114,9 @@ fn ending_at(street: Street, arc: Arc, age: Int) -> Ending? {
   if here.y <= road_level { :fell } else { none }
 }
 
-fn is_at_or_under(point: Vector, dish: Vector) -> Bool {
-  (point.x - dish.x).abs() <= catching_reach and point.y <= dish.y
+// This is given where a jump is from the middle of a dish, before a tick and after it.
+fn was_over(before: Vector, after: Vector) -> Bool {
+  before.y > 0 and (after.x.abs() <= catching_reach or before.x.abs() <= rim)
 }
 
 // What it means for a flight not to lie: it meets nothing before its last tick, and then meets just
@@ -143,13 +151,19 @@ spec fn meets_a_dish(street: Street, arc: Arc, age: Int) -> Bool {
 }
 
 spec fn meets_plate(arc: Arc, age: Int, plate: Vector) -> Bool {
-  (arc.at(age).x - plate.x).abs() <= 54 * pixel and arc.at(age).y <= plate.y < arc.at(age - 1).y
+  is_over_dish(arc.at(age - 1).x - plate.x, arc.at(age).x - plate.x)
+    and arc.at(age).y <= plate.y < arc.at(age - 1).y
 }
 
 spec fn meets_tray(arc: Arc, age: Int, tray: Tray) -> Bool {
-  (arc.at(age).x - tray.at(arc.start + age).x).abs() <= 54 * pixel
-    and arc.at(age).y <= tray.at(arc.start + age).y
-    and arc.at(age - 1).y > tray.at(arc.start + age - 1).y
+  (before, after) = (tray.at(arc.start + age - 1), tray.at(arc.start + age))
+  is_over_dish(arc.at(age - 1).x - before.x, arc.at(age).x - after.x)
+    and arc.at(age).y <= after.y
+    and arc.at(age - 1).y > before.y
+}
+
+spec fn is_over_dish(gap_before: Int, gap_after: Int) -> Bool {
+  gap_before.abs() <= 50 * pixel or gap_after.abs() <= 54 * pixel
 }
 
 spec fn meets_a_lantern(street: Street, arc: Arc, age: Int) -> Bool {
@@ -170,12 +184,41 @@ pub proof fn never_drops_through(street: Street, flight: Flight, age: Age) {
   claim every tray in street.trays {
     time = flight.arc.start + age
     not comes_down_on(flight.arc, age, tray.at(time - 1), tray.at(time))
+  } by {
+    time = flight.arc.start + age
+    prove tray.motion(time - 1).is_within(5 * pixel)
+    is_over_at_an_end(flight.arc, age, tray.at(time - 1), tray.at(time))
+  }
+
+  prove not meets_plate(flight.arc, age, street.plate)
+
+  is_over_at_an_end(flight.arc, age, street.plate, street.plate)
+}
+
+// Nothing is fast enough to cross a whole dish in one tick.
+proof fn is_over_at_an_end(arc: Arc, age: Age, dish_before: Vector, dish_after: Vector) {
+  require age >= 1 and (dish_after.x - dish_before.x).abs() <= 5 * pixel
+  claim if comes_down_on(arc, age, dish_before, dish_after) {
+    is_over_dish(arc.at(age - 1).x - dish_before.x, arc.at(age).x - dish_after.x)
+  }
+
+  (before, after) = (arc.at(age - 1), arc.at(age))
+  (above, below) = (before.y - dish_before.y, dish_after.y - after.y)
+  mean_is_past_rim(before.x - dish_before.x, below, after.x - dish_after.x, above)
+}
+
+proof fn mean_is_past_rim(gap: Int, weight: Int, other_gap: Int, other_weight: Int) {
+  claim if weight >= 0
+      and other_weight > 0
+      and (min(gap, other_gap) > rim or max(gap, other_gap) < -rim) {
+    (gap * weight + other_gap * other_weight).abs() > rim * (weight + other_weight)
   }
 }
 
 // Whether an arc is over a dish at the very instant, partway through a tick, when it sinks to the
 // dish's height. The widest dish is drawn 50 pixels to either side of its middle.
 spec fn comes_down_on(arc: Arc, age: Int, dish_before: Vector, dish_after: Vector) -> Bool {
+  opaque
   (before, after) = (arc.at(age - 1), arc.at(age))
   (above, below) = (before.y - dish_before.y, dish_after.y - after.y)
   weighted_gap = (before.x - dish_before.x) * below + (after.x - dish_after.x) * above

@@ -1,5 +1,5 @@
 // One visit to a street. The player can only aim and go, and the rest is the passing of time.
-import ./flight { Arc, Ending, Flight, catching_reach, follow, is_truthful, passes_near }
+import ./flight { Arc, Ending, Flight, catching_reach, follow, is_truthful, passes_near, rim }
 import ./space { Time, Vector, ticks_per_second, town_limit }
 import ./street { Garnish, Spice, Street, is_within_reach, wok }
 import ./toss { Toss }
@@ -81,7 +81,9 @@ pub fn Game.preview(self) -> Flight? {
 
   // When the preview shows a catch, the tray really will be there.
   claim if result is some(flight) and flight.ending is :caught(index) {
-    (flight.end().x - @street.trays[index].at(@time + flight.ticks).x).abs() <= catching_reach
+    (tray, landing) = (@street.trays[index], @time + flight.ticks)
+    (flight.end().x - tray.at(landing).x).abs() <= catching_reach
+      or (flight.arc.at(flight.ticks - 1).x - tray.at(landing - 1).x).abs() <= rim
   }
 
   match @place {

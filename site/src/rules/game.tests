@@ -127,6 +127,13 @@ test "every jump of a game passes through the points of its preview" (toss: Toss
     }
 
     miss = game.position().minus(flight.end())
-    expect miss.x.abs() <= 5400 and miss.y.abs() <= 2000
+    dish_before = if game.place is :riding(index) {
+      trays[index].at(game.time - 1)
+    } else {
+      game.position()
+    }
+
+    miss_before = dish_before.minus(flight.arc.at(flight.ticks - 1))
+    expect (miss.x.abs() <= 5400 or miss_before.x.abs() <= 5000) and miss.y.abs() <= 2000
   }
 }
