@@ -42,6 +42,23 @@ test "a supper is described, remembered, and followed by the next street" {
   expect tab.texts(css(".tally")) == ["1 of 8 suppers served, with 3 of 24 spices."]
 }
 
+test "a Space that's still down from the last jump doesn't dismiss the diner's card" {
+  tab = open_game()
+  jump_to(tab, "bus")
+  expect becomes_true(30s, () => forecast(tab) == "lands on the plate!")
+  tab.key_down("space")
+  wait(3s)
+  tab.key_repeat("space")
+  tab.key_up("space")
+  expect tab.is_visible("Supper is served!")
+
+  // A new press does, however long it's held.
+  tab.key_down("space")
+  tab.key_repeat("space")
+  tab.key_up("space")
+  expect tab.texts(css(".sign h2")) == ["Baker’s Hoist"]
+}
+
 test "cooking again keeps the aim, and a plainer supper keeps the record" {
   tab = open_with_progress(`{"spices": {"bus_stop_lane": 2, "bell_alley": 0, "rush_hour": 3}}`)
   tab.press("s")
