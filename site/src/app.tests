@@ -1,5 +1,6 @@
 import test_tabs { becomes_true, css, wait }
 import ./helpers { aim, canvas, forecast, jump_to, open_game, status }
+import ./keys
 
 with test_tabs
 
@@ -118,6 +119,27 @@ test "a key that's held down doesn't jump again on landing" {
   wait(2s)
   tab.key_repeat("space")
   expect status(tab).starts_with("A bus")
+}
+
+test "no key but an arrow does anything more for being held, whatever happens meanwhile" {
+  set_time_limit(120s)
+  shortcuts = keys.all_commands.map(command => Text(command.keys))
+  key = each(shortcuts.filter(key => key is not "up" | "down" | "left" | "right") + ["enter"])
+  tab = open_game()
+  tab.focus("Toss")
+  for landing in ["bus", "plate!"] {
+    expect becomes_true(30s, () => forecast(tab) == "lands on the {landing}")
+    tab.press("space")
+    tab.key_down(key)
+    wait(3s)
+    before = tab.screen()
+    tab.key_repeat(key)
+    tab.key_up(key)
+    expect tab.screen() == before
+
+    // Some of the keys open a dialog.
+    tab.press("escape")
+  }
 }
 
 test "the controls fit a phone, either way up, and a monitor" {
