@@ -14,7 +14,9 @@ view Page() {
   <main
     class="light"
     on.keydown={
-      if @listener.press(event, keys.commands) is some(command) { keys.run(command, event) }
+      if @listener.press(event, keys.commands_for(event)) is some(command) {
+        keys.run(command, event)
+      }
     }
   >
     <h1 class="sr-only">"One Toss to Supper"</h1>

@@ -29,8 +29,11 @@ pub const all_commands: List<Command<Wish>> = [
   Command { id: Wish.help, label: "How to play", keys: "?" },
 ]
 
-// Once supper is served, Space is left to press the card's button.
-pub live commands = all_commands.filter(command => command.id != :go or not play.is_served)
+// Once supper is served, a new press of Space is left to the card's button. One that's still down
+// from the last jump isn't.
+pub fn commands_for(event: KeyEvent) -> List<Command<Wish>> {
+  all_commands.filter(command => command.id != :go or not play.is_served or event.repeat)
+}
 
 pub fn run(wish: Wish, event: KeyEvent) {
   match wish {
