@@ -58,6 +58,16 @@ test "neither an interrupted touch nor a second finger tosses" {
   expect aim(tab) == ["10", "15"] and tab.is_visible("Toss")
 }
 
+test "a palm that the screen rejects doesn't end a drag" {
+  tab = open_game()
+  tab.point_at(canvas(), 300.0, 200.0)
+  tab.pointer_down()
+  tab.finger_down(canvas(), 500.0, 200.0)
+  tab.cancel_touch()
+  tab.point_at(canvas(), 330.0, 140.0)
+  expect aim(tab) == ["20", "25"]
+}
+
 test "a touch that a dialog interrupts doesn't toss, or block the next one" {
   tab = open_game()
   tab.finger_down(canvas(), 60.0, 200.0)
