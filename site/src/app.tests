@@ -1,4 +1,4 @@
-import test_tabs { becomes_true, css, wait }
+import test_tabs { BrowserTab, becomes_true, css, wait }
 import ./helpers { aim, canvas, forecast, jump_to, open_game, status }
 import ./keys
 
@@ -66,6 +66,31 @@ test "a palm that the screen rejects doesn't end a drag" {
   tab.cancel_touch()
   tab.point_at(canvas(), 330.0, 140.0)
   expect aim(tab) == ["20", "25"]
+}
+
+type Stray = rests | lifts | is_canceled
+
+fn brush(tab: BrowserTab, distance: F64, stray: Stray) {
+  tab.finger_down(canvas(), 500.0, 200.0)
+  tab.finger_move(canvas(), 500.0 + distance, 200.0)
+  match stray {
+    :rests => return
+    :lifts => tab.finger_up()
+    :is_canceled => tab.cancel_touch()
+  }
+}
+
+test "a drag still aims and a tap still tosses, whatever another pointer does meanwhile" {
+  set_time_limit(120s)
+  tab = open_game()
+  (end_x, reach, button) = each((330.0, "20", "Toss"), (302.0, "15", "Jump"))
+  tab.point_at(canvas(), 300.0, 200.0)
+  tab.pointer_down()
+  brush(tab, each(0.0, 60.0), each(Stray.all))
+  expect aim(tab) == ["15", "15"] and tab.is_visible("Toss")
+  tab.point_at(canvas(), end_x, 200.0)
+  tab.pointer_up()
+  expect aim(tab) == [reach, "15"] and tab.is_visible(button)
 }
 
 test "a touch that a dialog interrupts doesn't toss, or block the next one" {
