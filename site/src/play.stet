@@ -91,24 +91,26 @@ pub fn begin_press(pointer: Int, at: Point) {
 }
 
 pub fn move_press(pointer: Int, to: Point) {
-  held = @press else return
+  held = press_by(pointer) else return
   moved = to - held.from
-  if held.pointer != pointer or (not held.has_moved and moved.x.hypot(moved.y) < tap_slack) {
-    return
-  }
+  if not held.has_moved and moved.x.hypot(moved.y) < tap_slack { return }
 
   @press = Press { ..held, has_moved: true }
   aim(Toss.nearest(held.toss.reach + notches_in(moved.x), held.toss.height - notches_in(moved.y)))
 }
 
 pub fn end_press(pointer: Int) {
-  held = @press else return
-  if held.pointer != pointer { return }
-
+  held = press_by(pointer) else return
   @press = none
   if not held.has_moved { go() }
 }
 
-pub fn cancel_press() { @press = none }
+pub fn cancel_press(pointer: Int) {
+  if press_by(pointer) is not none { @press = none }
+}
+
+fn press_by(pointer: Int) -> Press? {
+  if @press?.pointer == pointer { @press } else { none }
+}
 
 fn notches_in(distance: F64) -> Int { (distance / drag_per_notch).round().to_int_clamped(-99, 99) }

@@ -16,7 +16,7 @@ pub view StreetCanvas() {
     on.pointerdown={if event.button == 0 { play.begin_press(event.id, Point(event.x, event.y)) }}
     on.pointermove={play.move_press(event.id, Point(event.x, event.y))}
     on.pointerup={play.end_press(event.id)}
-    on.pointercancel={play.cancel_press()}
+    on.pointercancel={play.cancel_press(event.id)}
     on.mount={await animate(element)}
   ></canvas>
 }
