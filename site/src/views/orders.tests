@@ -122,6 +122,14 @@ test "a jump waits in the air while a dialog is open" {
   expect status(tab) == "Wheee!" and not tab.is_visible("Close")
 }
 
+test "the evening ends with its last supper, even if that's on a street that was skipped" {
+  later = Order.all[1..].map(order => "\"{order.name}\": 1").join(", ")
+  tab = open_with_progress(`{"spices": {` + later + `}}`)
+  cross_by_bus(tab)
+  expect tab.texts(css(".served h2")) == ["Everyone has had supper!"]
+  expect tab.texts(css(".tally")) == ["8 of 8 suppers served, with 7 of 24 spices."]
+}
+
 test "the last street takes every kind of jump, and ends the evening" {
   set_time_limit(180s)
   earlier = Order.all[..7].map(order => "\"{order.name}\": 1").join(", ")
