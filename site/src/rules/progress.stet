@@ -23,5 +23,13 @@ pub fn Progress.first_waiting(self) -> Order? {
   Order.all.first_where(order => @best(order) is none)
 }
 
+// Where to go once `order` has been served.
+pub fn Progress.next_after(self, order: Order) -> Order? {
+  // The evening ends just when everyone has eaten, in whatever order that was.
+  claim (result is none) == (every other: Order { @best(other) is not none })
+
+  order.next() else @first_waiting()
+}
+
 pub fn Progress.served_count(self) -> Int { Order.all.count(order => @best(order) is not none) }
 pub fn Progress.spice_count(self) -> Int { Order.all.sum(order => Int(@best(order) else 0)) }

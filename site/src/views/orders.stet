@@ -34,7 +34,7 @@ pub view StreetList() {
 
 pub view ServedCard() {
   live order = play.scene.order
-  live next = @order.next() else play.progress.first_waiting()
+  live next = play.progress.next_after(@order)
 
   <section class="served" aria-label="Served">
     <Stars count={play.scene.game.seasoning.size}/>
