@@ -28,7 +28,8 @@ pub fn Progress.next_after(self, order: Order) -> Order? {
   // The evening ends just when everyone has eaten, in whatever order that was.
   claim (result is none) == (every other: Order { @best(other) is not none })
 
-  order.next() else @first_waiting()
+  waiting = try @first_waiting()
+  order.next() else waiting
 }
 
 pub fn Progress.served_count(self) -> Int { Order.all.count(order => @best(order) is not none) }
