@@ -178,7 +178,7 @@ test "no key but an arrow does anything more for being held, whatever happens me
 }
 
 test "the controls fit a phone, either way up, and a monitor" {
-  (width, height) = each((360, 640), (740, 360), (1280, 720))
+  (width, height) = each((360, 640), (740, 360), (568, 320), (1280, 720))
   tab = open_game(width: width, height: height)
   dock = tab.bounding_box(css(".dock"))
   expect not tab.overflows_horizontally(css("html")) and dock.height < F64(height) * 0.4
