@@ -298,7 +298,7 @@ dialog h2:focus { outline: none; }
 }
 
 /* A phone on its side needs all the height that it can get for the street. */
-@media (height < 480px) and (width >= 600px) {
+@media (height < 480px) and (width >= 480px) {
   .dock {
     grid-template: "status aim extras go" 4rem / minmax(0, 1fr) 9rem auto 9.5rem;
     column-gap: 0.7rem;
@@ -311,4 +311,15 @@ dialog h2:focus { outline: none; }
   .served { gap: 0.1rem; padding: 0.9rem; }
   .served h2, .served .stars { font-size: 1.3rem; }
   .thanks { font-size: 1rem; }
+}
+
+/* A small one has no room for the words beside the controls. */
+@media (height < 480px) and (480px <= width < 700px) {
+  .dock {
+    grid-template:
+      "status status status" 2rem
+      "aim extras go" 4rem / minmax(0, 1fr) auto 9.5rem;
+    gap: 0.2rem 0.4rem;
+    padding-inline: 0.5rem;
+  }
 }

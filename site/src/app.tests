@@ -196,7 +196,7 @@ test "in any window from 320 by 480, either way up, the street has most of the r
   tab.click("Go to Bell Alley")
 
   // These include each side of every size at which the styles change.
-  for width in [320, 479, 480, 599, 600, 999, 1000] {
+  for width in [320, 479, 480, 599, 600, 699, 700, 999, 1000] {
     for height in [320, 479, 480, 900] {
       if max(width, height) < 480 { continue }
       tab.resize(width, height)
