@@ -4,8 +4,12 @@ import ./keys
 
 with test_tabs
 
-test "the street is painted from edge to edge" {
+test "the street is painted from edge to edge, in any shape of window and at any density" {
+  set_time_limit(120s)
   tab = open_game()
+  (width, height) = each((800, 560), (5120, 400), (400, 5120))
+  tab.resize(width, height, pixel_ratio: each(1.0, 1.75, 3.0))
+  wait(100ms)
   box = tab.bounding_box(canvas())
   expect tab.color_at(canvas(), 2.0, 2.0).a == 255
   expect tab.color_at(canvas(), box.width - 2.0, box.height - 2.0).a == 255
