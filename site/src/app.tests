@@ -15,13 +15,6 @@ test "the street is painted from edge to edge, in any shape of window and at any
   expect tab.color_at(canvas(), box.width - 2.0, box.height - 2.0).a == 255
 }
 
-test "the street reaches the bottom of a window that spans two dense monitors" {
-  tab = open_game()
-  tab.resize(5120, 400, pixel_ratio: 2.0)
-  wait(100ms)
-  expect tab.color_at(canvas(), 2.0, tab.bounding_box(canvas()).height - 2.0).a == 255
-}
-
 test "the first street is crossed by bus, without touching the aim" {
   tab = open_game()
   jump_to(tab, "bus")

@@ -8,6 +8,9 @@ import ../play
 // A hidden tab gets no frames, so a longer gap than this doesn't count.
 const longest_frame_ms = 100.0
 
+// A browser may refuse a canvas that has more pixels than this along a side.
+const most_dots = 8192
+
 pub view StreetCanvas() {
   <canvas
     role="img"
@@ -37,8 +40,11 @@ fn animate(canvas: HTMLCanvasElement) {
 // Gives the canvas as many pixels as it covers, and returns its size on the page.
 fn fit(canvas: HTMLCanvasElement) -> Point {
   size = Point(F64(max(canvas.client_width, 1)), F64(max(canvas.client_height, 1)))
-  dots = size * min(window.device_pixel_ratio, 2.0)
-  (width, height) = (dots.x.to_int_clamped(1, 8192), dots.y.to_int_clamped(1, 8192))
+
+  // Both sides have one density, since the picture is scaled by the width alone.
+  density = min(min(window.device_pixel_ratio, 2.0), F64(most_dots) / max(size.x, size.y))
+  dots = size * density
+  (width, height) = (dots.x.to_int_clamped(1, most_dots), dots.y.to_int_clamped(1, most_dots))
   if canvas.width != width { canvas.width = width }
   if canvas.height != height { canvas.height = height }
   size
