@@ -81,7 +81,11 @@ pub fn Scene.go(edit self) {
 
 pub fn Scene.give_up(edit self) {
   claim @game.toss == old @game.toss
-  claim if old @game.place is not :riding(_) { @game.place == old @game.place }
+  claim if old @game.place is :riding(_) {
+    @game.place is :returning(_, _)
+  } else {
+    @game.place == old @game.place
+  }
 
   before = @game.place
   @game.give_up()
@@ -92,6 +96,16 @@ pub fn Scene.advance(edit self, seconds: F64) {
   // Only the player chooses when to go, and what the toss is.
   claim @game.toss == old @game.toss
   claim if old @game.place is :in_wok | :riding(_) | :on_plate { @game.place == old @game.place }
+  claim if @game.place is :flying(_) { @game.place == old @game.place }
+
+  // However many ticks a frame holds, a jump that lands during it stays where it landed.
+  claim if old @game.place is :flying(flight) and @game.place != old @game.place {
+    match flight.ending {
+      :caught(index) => @game.place == :riding(index)
+      :served => @game.place == :on_plate
+      :bumped | :fell => @game.place is :returning(_, _) | :in_wok
+    }
+  }
 
   wanted_pace = if @game.place is :riding(_) and @prospect() == :golden { gentle_pace } else { 1.0 }
   @pace += (wanted_pace - @pace) * min(seconds * 12.0, 1.0)

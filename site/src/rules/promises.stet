@@ -95,7 +95,8 @@ pub fn after_waiting(start: Game) -> Game {
 
   // No chance is ever lost. The very same jump is on offer again.
   claim if start.preview() is some(missed) {
-    result.preview() is some(flight)
+    result.time == start.time + 16 * ticks_per_second
+      and result.preview() is some(flight)
       and flight.arc.from == missed.arc.from
       and flight.arc.velocity == missed.arc.velocity
       and flight.ticks == missed.ticks
