@@ -108,3 +108,30 @@ test "each thing that happens is heard once" {
   expect scene.take_cues().filter(cue => cue is not :glint(_)) == [:leap, :spice, :landing, :fall]
   expect scene.take_cues().is_empty()
 }
+
+type Move = aim(Toss) | go | go_on_gold | give_up | wait(frames: u8)
+
+fn Scene.show_frame(edit self, screen: Point) {
+  @advance(0.1)
+  @move_camera(0.1, screen)
+  expect @camera.scale > 0.0 and @camera.left().is_finite() and @camera.top().is_finite()
+}
+
+// A panic in a frame would stop the street for good.
+test "no play in any window breaks the scene" (order: Order, moves: [Move; 8], size: (u16, u16)) {
+  set_time_limit(120s)
+  screen = Point(F64(size.0) + 1.0, F64(size.1) + 1.0)
+  var scene = Scene(order)
+  for move in moves {
+    match move {
+      :aim(toss) => scene.aim(toss)
+      :go => scene.go()
+      :go_on_gold => for _ in 0..100 {
+        if scene.prospect() == :golden { scene.go() }
+        scene.show_frame(screen)
+      }
+      :give_up => scene.give_up()
+      :wait(frames) => for _ in 0..frames { scene.show_frame(screen) }
+    }
+  }
+}
