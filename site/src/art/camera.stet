@@ -2,7 +2,7 @@
 import ./point { Point, in_pixels }
 import ../rules/street { Street }
 
-// However narrow the screen is, it shows this much of the street, which is room for a long jump.
+// However narrow the screen is, it shows this much of the street. A long jump may end beyond it.
 const least_width = 760.0
 const least_height = 700.0
 
