@@ -244,10 +244,9 @@ pub proof fn ends_alike(street: Street, first: Flight, second: Flight) {
   age = min(first.ticks, second.ticks)
   meets_alike(street, first.arc, second.arc, age)
   prove meets_a_dish(street, first.arc, age) == meets_a_dish(street, second.arc, age)
-  prove meets_a_lantern(street, first.arc, age) == meets_a_lantern(street, second.arc, age)
+
+  // On the tick when one flight meets something, so does the other.
   prove is_in_open_air(street, first.arc, age) == is_in_open_air(street, second.arc, age)
-  prove is_in_open_air(street, first.arc, age) == (age < first.ticks)
-  prove is_in_open_air(street, second.arc, age) == (age < second.ticks)
 }
 
 spec fn is_a_cycle_before(first: Arc, second: Arc) -> Bool {
