@@ -17,9 +17,8 @@ const opening_ticks = 130
 // How fast the street runs while a jump would lead nearer to the plate.
 const gentle_pace = 0.55
 
-// At this rate, a survey takes a little of each frame, and is done about a second after the toss
-// lands.
-const surveyed_per_tick = 6
+// At this rate, a survey takes a little of each frame, and is done in under a third of a second.
+const stretches_per_tick = 6
 
 const ticks_per_footprint = 3
 const ticks_per_chime = 12
@@ -44,7 +43,7 @@ pub type Scene {
   // Where the morning glory has flown since it left the wok.
   pub readonly path: List<Footprint> = [],
 
-  survey: Survey = Survey(Toss {}),
+  survey: Survey,
   pace: F64 = 1.0,
   cues: List<Cue> = [],
 
@@ -55,7 +54,10 @@ pub type Scene {
   // The street that's played is the one whose recipe is proved to get across.
   claim identical(@game.street, @order.street)
 
-pub fn Scene.new(order: Order) -> Scene { Scene { order, game: Game(order.street) } }
+pub fn Scene.new(order: Order) -> Scene {
+  game = Game(order.street)
+  Scene { order, survey: Survey(game.street, game.toss), game }
+}
 
 pub fn Scene.aim(edit self, toss: Toss) {
   claim @game.toss == (if @game.place is :in_wok { toss } else { old @game.toss })
@@ -75,7 +77,7 @@ pub fn Scene.go(edit self) {
 
   before = @game.place
   @game.go()
-  if @survey.toss != @game.toss { @survey = Survey(@game.toss) }
+  if @survey.toss != @game.toss { @survey = Survey(@game.street, @game.toss) }
   @note_move(before)
 }
 
@@ -121,7 +123,7 @@ pub fn Scene.take_cues(edit self) -> List<Cue> { replace(edit @cues, []) }
 
 // Whether no amount of waiting and jumping can reach the plate from here.
 pub fn Scene.is_stranded(self) -> Bool {
-  @game.place is :riding(tray) and @survey.is_dead_end(tray)
+  @game.place is :riding(tray) and @survey.is_dead_end(:tray(tray))
 }
 
 pub fn Scene.prospect(self) -> Prospect {
@@ -132,7 +134,7 @@ pub fn Scene.prospect(self) -> Prospect {
   ending = @game.preview()?.ending else return :poor
   if ending is :bumped | :fell { return :poor }
   :riding(tray) = @game.place else return :golden
-  if @survey.leads_onward(@game.street, tray, ending) { :golden } else { :safe }
+  if @survey.leads_onward(:tray(tray), ending) { :golden } else { :safe }
 }
 
 pub fn Scene.move_camera(edit self, seconds: F64, screen: Point, shows_all: Bool = false) {
@@ -196,7 +198,7 @@ fn Scene.tick(edit self) {
   if @game.place is :in_wok {
     @path.clear()
   } else {
-    @survey.extend(@game.street, surveyed_per_tick)
+    for _ in 0..stretches_per_tick { @survey.extend() }
   }
 
   if @game.place is :flying(_) { @leave_trace() }

@@ -82,6 +82,20 @@ test "a hop from a bus to a bicycle and back again isn't golden both ways" {
   expect prospects == [:golden, :golden, :safe, :golden]
 }
 
+test "from Rush Hour's first tuk-tuk, the bus is golden, but the bicycle is a fluke" {
+  (tuk_tuk, bus, bicycle) = (0, 1, 6)
+  (tray, prospect) = each((bus, Prospect.golden), (bicycle, Prospect.safe))
+  var scene = Scene(:rush_hour)
+  scene.aim(Toss { reach: 15, height: 18 })
+  scene.wait_for(:caught(tuk_tuk))
+  scene.go()
+  scene.wait_for(:caught(tray))
+  expect scene.prospect() == prospect
+  scene.go()
+  scene.advance(3.0)
+  expect scene.game.place == :riding(tray)
+}
+
 test "with the cook's toss, going soon after the dots turn gold crosses every street" {
   order = each(Order.all)
   var scene = Scene(order), golden_frames = 0
