@@ -3,6 +3,7 @@ import math { pi }
 import ./art/camera { Camera }
 import ./art/point { Point, point_of }
 import ./rules/game { Game, Place, return_ticks }
+import ./rules/hop { Start }
 import ./rules/menu { Order }
 import ./rules/space { pixel, ticks_per_second }
 import ./rules/street { wok }
@@ -24,7 +25,7 @@ const ticks_per_footprint = 3
 const ticks_per_chime = 12
 const longest_path = 240
 
-// Whether going now would miss, land without getting anywhere, or lead on toward the plate.
+// Whether going now would miss, merely land, or lead on to the plate.
 pub type Prospect = poor | safe | golden
 
 // Something to be heard. A glint's height is in pixels, so the tune rises and falls with the jump.
@@ -53,6 +54,8 @@ pub type Scene {
 }
   // The street that's played is the one whose recipe is proved to get across.
   claim identical(@game.street, @order.street)
+  // The colors and the warnings are never those of an earlier aim, or of another street.
+  claim @survey.toss == @game.toss and identical(@survey.street, @game.street)
 
 pub fn Scene.new(order: Order) -> Scene {
   game = Game(order.street)
@@ -64,6 +67,7 @@ pub fn Scene.aim(edit self, toss: Toss) {
   claim @game.place == old @game.place and @game.time == old @game.time
 
   @game.aim(toss)
+  if @survey.toss != @game.toss { @survey = Survey(@game.street, @game.toss) }
 }
 
 pub fn Scene.go(edit self) {
@@ -77,7 +81,6 @@ pub fn Scene.go(edit self) {
 
   before = @game.place
   @game.go()
-  if @survey.toss != @game.toss { @survey = Survey(@game.street, @game.toss) }
   @note_move(before)
 }
 
@@ -133,8 +136,8 @@ pub fn Scene.prospect(self) -> Prospect {
 
   ending = @game.preview()?.ending else return :poor
   if ending is :bumped | :fell { return :poor }
-  :riding(tray) = @game.place else return :golden
-  if @survey.leads_onward(:tray(tray), ending) { :golden } else { :safe }
+  start: Start = if @game.place is :riding(tray) { :tray(tray) } else { :wok }
+  if @survey.leads_onward(start, ending) { :golden } else { :safe }
 }
 
 pub fn Scene.move_camera(edit self, seconds: F64, screen: Point, shows_all: Bool = false) {
@@ -195,12 +198,8 @@ fn Scene.tick(edit self) {
   @game.tick()
   if @game.seasoning.size > spices { @cues.push(:spice) }
   @note_move(before)
-  if @game.place is :in_wok {
-    @path.clear()
-  } else {
-    for _ in 0..stretches_per_tick { @survey.extend() }
-  }
-
+  for _ in 0..stretches_per_tick { @survey.extend() }
+  if @game.place is :in_wok { @path.clear() }
   if @game.place is :flying(_) { @leave_trace() }
 }
 

@@ -1,5 +1,7 @@
 import ./rules/flight { Ending }
 import ./rules/menu { recipe_for }
+import ./rules/toss { Notch }
+import ./rules/traffic { cycle }
 
 test "the street keeps the same time at any frame rate" {
   rate = each(16, 64, 128)
@@ -70,8 +72,7 @@ test "a landing is only golden if it gets you somewhere" {
 
 test "a hop from a bus to a bicycle and back again isn't golden both ways" {
   (tuk_tuk, bus, bicycle) = (0, 1, 6)
-  var scene = Scene(:rush_hour), prospects = List<Prospect>()
-  scene.aim(Toss { reach: 20, height: 7 })
+  var scene = aimed(:rush_hour, 20, 7), prospects = List<Prospect>()
   for tray in [tuk_tuk, bus, bicycle, bus] {
     scene.wait_for(:caught(tray))
     prospects.push(scene.prospect())
@@ -94,6 +95,58 @@ test "from Rush Hour's first tuk-tuk, the bus is golden, but the bicycle is a fl
   scene.go()
   scene.advance(3.0)
   expect scene.game.place == :riding(tray)
+}
+
+fn aimed(order: Order, reach: Notch, height: Notch) -> Scene {
+  var scene = Scene(order)
+  scene.aim(Toss { reach, height })
+  scene.advance(1.0)
+  scene
+}
+
+fn Scene.prospect_of(edit self, ending: Ending) -> Prospect {
+  @wait_for(ending)
+  @prospect()
+}
+
+test "from the wok, only a sure hop to a tray with a sure way on is golden" {
+  (order, reach, height, tray, prospect) = each(
+    (Order.grand_parade, 13, 22, 0, Prospect.golden),
+    (Order.bell_alley, 15, 15, 0, Prospect.safe),
+    (Order.bell_alley, 10, 22, 0, Prospect.golden),
+    (Order.bakers_hoist, 10, 16, each(0, 1), Prospect.golden),
+    (Order.bakers_hoist, 11, 12, each(0, 1), Prospect.safe),
+    (Order.bus_stop_lane, 10, 16, each(0, 1), Prospect.safe),
+  )
+  var scene = aimed(order, reach, height)
+  expect scene.prospect_of(:caught(tray)) == prospect
+}
+
+test "a new aim's landings are green until its own verdict, but the same aim keeps its gold" {
+  var scene = aimed(:bell_alley, 10, 22)
+  scene.wait_for(:caught(0))
+  scene.advance(0.1)
+  scene.aim(Toss { reach: 10, height: 22 })
+  expect scene.prospect() == :golden
+  scene.aim(Toss { reach: 11, height: 22 })
+  expect scene.prospect() == :safe
+  scene.advance(0.5)
+  expect scene.prospect() == :golden
+}
+
+test "whoever goes only on gold is served" (order: Order, toss: Toss, dawdles: [u8; 9]) {
+  set_time_limit(120s)
+  var scene = aimed(order, toss.reach, toss.height)
+  for ticks in dawdles {
+    scene.advance(F64(ticks) / 60.0)
+    deadline = scene.game.time + cycle
+    while scene.prospect() != :golden and scene.game.time < deadline { scene.advance(1.0 / 64.0) }
+    if scene.prospect() != :golden { break }
+    scene.go()
+    while scene.game.place is :flying(_) { scene.advance(1.0 / 64.0) }
+  }
+
+  expect scene.game.place == (if scene.survey.is_dead_end(:wok) { Place.in_wok } else { :on_plate })
 }
 
 test "with the cook's toss, going soon after the dots turn gold crosses every street" {
