@@ -11,6 +11,7 @@
   --rose: #f3aeb0;
   --butter: #fce5a3;
   --gold: #f7c142;
+  --chilli: #a8233f;
   --rim: 2px solid var(--ink);
   --gloss: inset 0 3px 0 rgb(255 255 255 / 0.55), inset 0 -4px 0 rgb(44 53 71 / 0.12);
   --radius: 12px;
@@ -208,6 +209,10 @@ dialog h2:focus { outline: none; }
   font: 1.2rem / 1.25 var(--font-heading);
 }
 
+/* A warning has a line of its own, which the hint under it shrinks to make room for. */
+.dock p:has(strong) { font-size: 0.95rem; line-height: 1.15; }
+.dock p strong { display: block; color: var(--chilli); }
+
 .aim {
   grid-area: aim;
   display: grid;
@@ -286,6 +291,7 @@ dialog h2:focus { outline: none; }
     column-gap: 0.6rem;
   }
 
+  .dock p:has(strong) { font-size: 0.85rem; }
   .extras { height: 100%; }
   .sign { padding-inline: 0.8rem; }
   .sign h2 { font-size: 1.05rem; }
@@ -306,6 +312,7 @@ dialog h2:focus { outline: none; }
   }
 
   .dock p { font-size: 0.8rem; }
+  .dock p:has(strong) { font-size: 0.75rem; }
   .extras button { min-height: 1.8rem; }
   .go { padding-inline: 0; }
   .served { gap: 0.1rem; padding: 0.9rem; }

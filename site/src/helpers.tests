@@ -13,6 +13,13 @@ pub fn open_game(width: Int = 800, height: Int = 560) -> BrowserTab {
   tab
 }
 
+pub fn open_street(title: Str) -> BrowserTab {
+  tab = open_game()
+  tab.press("s")
+  tab.click("Go to {title}")
+  tab
+}
+
 pub fn status(tab: BrowserTab) -> Text { tab.texts(css(".dock [role=status]")).join("") }
 pub fn forecast(tab: BrowserTab) -> Text { tab.texts(css("#forecast")).join("") }
 pub fn aim(tab: BrowserTab) -> List<Text> { [tab.value("Reach"), tab.value("Height")] }

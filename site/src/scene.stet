@@ -124,7 +124,10 @@ pub fn Scene.advance(edit self, seconds: F64) {
 // What has happened since this was last called.
 pub fn Scene.take_cues(edit self) -> List<Cue> { replace(edit @cues, []) }
 
-// Whether no amount of waiting and jumping can reach the plate from here.
+// Whether the toss is known to have no sure way from the wok to the plate.
+pub fn Scene.is_hopeless(self) -> Bool { @survey.is_dead_end(:wok) }
+
+// Whether it's known to have none from the tray that's being ridden.
 pub fn Scene.is_stranded(self) -> Bool {
   @game.place is :riding(tray) and @survey.is_dead_end(:tray(tray))
 }

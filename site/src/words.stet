@@ -21,6 +21,15 @@ pub fn situation(scene: Scene) -> Text {
   }
 }
 
+// What's shown above the street's hint.
+pub fn warning(scene: Scene) -> Text? {
+  if scene.game.place is :in_wok and scene.is_hopeless() {
+    "This toss has no sure way across."
+  } else {
+    none
+  }
+}
+
 // The dotted preview, in words.
 pub fn forecast(game: Game) -> Text? {
   claim (result is none) == (game.preview() is none)

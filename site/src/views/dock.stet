@@ -7,9 +7,13 @@ import ../words
 pub view Dock() {
   live toss = play.scene.game.toss
   live forecast = words.forecast(play.scene.game)
+  live warning = words.warning(play.scene)
 
   <footer class="dock">
-    <p role="status">{words.situation(play.scene)}</p>
+    <p role="status">
+      if @warning is some(warning) { <strong>"{warning} "</strong> }
+      <span>{words.situation(play.scene)}</span>
+    </p>
     <div class="aim">
       <Dial name="Reach" notch={@toss.reach} on.turn={play.aim(Toss { ..@toss, reach: value })}/>
       <Dial name="Height" notch={@toss.height} on.turn={play.aim(Toss { ..@toss, height: value })}/>

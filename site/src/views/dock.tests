@@ -1,0 +1,67 @@
+import test_tabs { BrowserTab, becomes_true, css, wait }
+import ../helpers { canvas, forecast, open_game, open_street, status }
+
+with test_tabs
+
+const hopeless = "This toss has no sure way across."
+
+const bell_hint =
+  "Ride under the lanterns, and come at the plate backward. A short, tall toss folds best."
+
+fn set_aim(tab: BrowserTab, reach: Int, height: Int) {
+  tab.type("Reach", "{reach}")
+  tab.type("Height", "{height}")
+}
+
+fn is_gold_for(tab: BrowserTab, landing: Str) -> Bool {
+  expect becomes_true(30s, () => forecast(tab) == "lands on the {landing}")
+  tab.count(css(".go.ready")) == 1
+}
+
+test "the wok warns of Bell Alley's first toss above the hint, until you ask the cook" {
+  tab = open_street("Bell Alley")
+  expect status(tab) == bell_hint
+  wait(1s)
+  expect status(tab) == "{hopeless} {bell_hint}"
+  expect not is_gold_for(tab, "tuk-tuk")
+
+  tab.click("Ask the cook")
+  expect status(tab).starts_with("“This toss gets across,”")
+  wait(1s)
+  expect is_gold_for(tab, "tuk-tuk") and status(tab).starts_with("“This toss gets across,”")
+}
+
+test "the wok warns of a toss that needs a fluke or lands nowhere, and never of an earlier aim" {
+  tab = open_game()
+  for (reach, height, is_warned) in [(10, 16, true), (1, 1, true), (15, 15, false)] {
+    set_aim(tab, reach, height)
+    expect status(tab).starts_with("Drag to aim")
+    wait(1s)
+    expect status(tab).starts_with(hopeless) == is_warned
+  }
+}
+
+// These include each side of every size at which the styles change.
+fn expect_words_to_fit(tab: BrowserTab) {
+  for width in [320, 390, 479, 480, 599, 600, 699, 700, 999, 1000] {
+    for height in [320, 479, 480] {
+      if max(width, height) < 480 { continue }
+      tab.resize(width, height)
+      others = tab.bounding_boxes(css(".dock :is(label, button)")) + [tab.bounding_box(canvas())]
+      for box in tab.bounding_boxes(css(".dock p > *")) {
+        expect 0.0 <= box.x and box.x + box.width <= F64(width)
+        expect box.y + box.height <= F64(height)
+        expect not others.any(other => other.overlaps(box))
+      }
+    }
+  }
+}
+
+test "the warning and the longest hint fit together in any window" {
+  set_time_limit(120s)
+  tab = open_street("Bell Alley")
+  set_aim(tab, 1, 1)
+  wait(1s)
+  expect status(tab).starts_with(hopeless)
+  expect_words_to_fit(tab)
+}
