@@ -1,9 +1,11 @@
 import test_tabs { BrowserTab, becomes_true, css, wait }
-import ../helpers { canvas, forecast, open_game, open_street, status }
+import ../helpers { canvas, forecast, jump_to, open_game, open_street, status }
 
 with test_tabs
 
 const hopeless = "This toss has no sure way across."
+
+const good_toss = "There's no sure way on from here, but your toss is good. Go back to the wok, and follow the gold dots."
 
 const bell_hint =
   "Ride under the lanterns, and come at the plate backward. A short, tall toss folds best."
@@ -39,6 +41,19 @@ test "the wok warns of a toss that needs a fluke or lands nowhere, and never of 
     wait(1s)
     expect status(tab).starts_with(hopeless) == is_warned
   }
+}
+
+test "on Grand Parade's tuk-tuk, which is a dead end, the cook's toss is called good" {
+  set_time_limit(120s)
+  tab = open_street("Grand Parade")
+  tab.click("Ask the cook")
+  wait(1s)
+  expect is_gold_for(tab, "bus") and status(tab).starts_with("“This toss gets across,”")
+  for landing in ["bus", "hoist"] { jump_to(tab, landing) }
+  expect not is_gold_for(tab, "tuk-tuk")
+  jump_to(tab, "tuk-tuk")
+  expect status(tab) == good_toss
+  expect_words_to_fit(tab)
 }
 
 // These include each side of every size at which the styles change.
