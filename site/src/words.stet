@@ -8,6 +8,9 @@ import ./scene { Scene }
 
 // What's happening, and what to do about it.
 pub fn situation(scene: Scene) -> Text {
+  // A player is only sent to find another toss if theirs has no sure way across.
+  claim if result.contains("aim again") or result.contains("ask the cook") { scene.is_hopeless() }
+
   game = scene.game
   match game.place {
     :in_wok if game.toss == recipe_for(scene.order).toss =>
