@@ -223,7 +223,7 @@ test "a hopeless toss is pointed out, and the cook's own gets under the lanterns
   tab.type("Height", "28")
   jump_to(tab, "tuk-tuk")
   wait(1s)
-  expect status(tab).starts_with("This toss can’t reach the plate from here.")
+  expect status(tab).starts_with("This toss has no sure way on from here.")
   tab.press("c")
   expect aim(tab) == ["15", "28"]
 

@@ -134,6 +134,48 @@ test "a new aim's landings are green until its own verdict, but the same aim kee
   expect scene.prospect() == :golden
 }
 
+test "nine ticks from the hoist to the plate need no warning, and eight do but still serve supper" {
+  (reach, height, is_sure) = each((10, 16, true), (11, 12, false))
+  var scene = aimed(:bakers_hoist, reach, height)
+  expect scene.is_hopeless() == not is_sure
+  for tray in [0, 2] {
+    expect (scene.prospect_of(:caught(tray)) == :golden) == is_sure
+    scene.go()
+  }
+
+  expect scene.prospect_of(:served) == :golden and scene.is_stranded() == not is_sure
+  scene.go()
+  scene.advance(3.0)
+  expect scene.game.place == :on_plate
+}
+
+test "a bus that's caught by a fluke has no warning, since it has a sure way on" {
+  var scene = aimed(:bus_stop_lane, 10, 16)
+  scene.wait_for(:caught(each(0, 1)))
+  scene.go()
+  expect scene.prospect_of(:served) == :golden
+  expect scene.is_hopeless() and not scene.is_stranded()
+}
+
+test "the verdict comes within a second of the aim, even to someone who tosses at once" {
+  var scene = Scene(each(Order.all))
+  scene.aim(Toss { reach: 1, height: 1 })
+  expect not scene.is_hopeless()
+  if each(false, true) { scene.go() }
+  scene.advance(1.0)
+  expect scene.is_hopeless()
+}
+
+test "the cook's toss is never called hopeless, even just after one that was" {
+  order = each(Order.all)
+  var scene = aimed(order, 1, 1)
+  scene.aim(recipe_for(order).toss)
+  for _ in 0..100 {
+    expect not scene.is_hopeless()
+    scene.advance(1.0 / 64.0)
+  }
+}
+
 test "whoever goes only on gold is served" (order: Order, toss: Toss, dawdles: [u8; 9]) {
   set_time_limit(120s)
   var scene = aimed(order, toss.reach, toss.height)

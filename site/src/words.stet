@@ -10,6 +10,8 @@ import ./scene { Scene }
 pub fn situation(scene: Scene) -> Text {
   // A player is only sent to find another toss if theirs has no sure way across.
   claim if result.contains("aim again") or result.contains("ask the cook") { scene.is_hopeless() }
+  claim if result.contains("your toss is good") { scene.is_stranded() and not scene.is_hopeless() }
+  claim result.contains("no sure way on") == scene.is_stranded()
 
   game = scene.game
   match game.place {
@@ -17,7 +19,10 @@ pub fn situation(scene: Scene) -> Text {
       "“This toss gets across,” says the cook, “and with every spice, if you time it well.”"
     :in_wok => introduction(scene.order)
     :flying(_) => "Wheee!"
-    :riding(_) if scene.is_stranded() => "This toss can’t reach the plate from here. Go back to the wok, and aim again or ask the cook."
+    :riding(_) if scene.is_stranded() and scene.is_hopeless() =>
+      "This toss has no sure way on from here. Go back to the wok, and aim again or ask the cook."
+    :riding(_) if scene.is_stranded() =>
+      "There's no sure way on from here, but your toss is good. Go back to the wok, and follow the gold dots."
     :riding(index) => about_riding(game.street.trays[index].carrier)
     :returning(_, _) => "No harm done. A puff of steam takes you back to the wok."
     :on_plate => "The waiter catches you without looking."

@@ -7,6 +7,9 @@ const hopeless = "This toss has no sure way across."
 
 const good_toss = "There's no sure way on from here, but your toss is good. Go back to the wok, and follow the gold dots."
 
+const bad_toss =
+  "This toss has no sure way on from here. Go back to the wok, and aim again or ask the cook."
+
 const bell_hint =
   "Ride under the lanterns, and come at the plate backward. A short, tall toss folds best."
 
@@ -26,7 +29,12 @@ test "the wok warns of Bell Alley's first toss above the hint, until you ask the
   wait(1s)
   expect status(tab) == "{hopeless} {bell_hint}"
   expect not is_gold_for(tab, "tuk-tuk")
+  jump_to(tab, "tuk-tuk")
+  expect status(tab) == bad_toss
 
+  tab.click("Back to the wok")
+  wait(1.5s)
+  expect status(tab) == "{hopeless} {bell_hint}"
   tab.click("Ask the cook")
   expect status(tab).starts_with("“This toss gets across,”")
   wait(1s)
