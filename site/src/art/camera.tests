@@ -1,6 +1,7 @@
 import ./point { point_of }
-import ../rules/menu { recipe_for }
+import ../rules/menu { Order, recipe_for }
 import ../rules/space { pixels }
+import ../rules/toss { Toss }
 import ../scene { Scene }
 
 // With its restaurant, this is 2,000 pixels long.
@@ -79,4 +80,78 @@ test "an upright phone shows the morning glory all the way from the train to the
     show_frame(edit scene, screen)
     expect scene.camera.shows(scene.hero_point(), hero_radius)
   }
+}
+
+// Someone who looks at every frame, and expects what they need to be on the screen.
+data Viewer { scene: Scene, screen: Point, frames_riding: Int = 0 }
+
+fn Viewer.watch_frame(edit self) {
+  show_frame(edit @scene, @screen)
+  (game, camera) = (@scene.game, @scene.camera)
+  @frames_riding = if game.place is :riding(_) { @frames_riding + 1 } else { 0 }
+  is_settled = @frames_riding >= frame_rate
+  if is_settled or game.place is :returning(_, _) {
+    expect camera.shows(@scene.hero_point(), hero_radius)
+  }
+
+  if is_settled and @scene.prospect() == :golden and game.preview() is some(flight) {
+    expect camera.shows(point_of(flight.end()), hoop_radius)
+  }
+}
+
+// Gives up after a round of the traffic.
+fn Viewer.watch_until(edit self, is_ready: fn(Scene) -> Bool) {
+  deadline = @scene.game.time + 960
+  while not is_ready(@scene) and @scene.game.time < deadline { @watch_frame() }
+}
+
+fn Viewer.watch_jump(edit self) {
+  @scene.go()
+  @watch_until(scene => scene.game.place is not :flying(_) | :returning(_, _))
+}
+
+type Width = Int where 320 <= it <= 1400
+type Height = Int where 200 <= it <= 1400
+type Exit = on_gold | on_any_landing | at_once | giving_up
+
+test "a rider sees where gold lands, and the way home" (
+  order: Order,
+  toss: Toss,
+  width: Width,
+  height: Height,
+  exits: [(u8, Exit); 4],
+) {
+  set_time_limit(120s)
+  var viewer = Viewer { scene: Scene(order), screen: Point(F64(width), F64(height)) }
+  viewer.scene.aim(toss)
+  for (dawdle, exit) in exits {
+    // Every other jump is gold if it can be, so that the far end of the street is reached too.
+    viewer.watch_until(scene => scene.prospect() == :golden and scene.ticks_in_place() > 60.0)
+    viewer.watch_jump()
+    for _ in 0..2 * Int(dawdle) { viewer.watch_frame() }
+    match exit {
+      :on_gold => viewer.watch_until(scene => scene.prospect() == :golden)
+      :on_any_landing => viewer.watch_until(scene => scene.prospect() != :poor)
+      :at_once => {}
+      :giving_up => viewer.scene.give_up()
+    }
+
+    viewer.watch_jump()
+  }
+}
+
+test "with the cook's toss, every tray shows all its gold, and the way home from it" {
+  set_time_limit(120s)
+  order = each(Order.all)
+  var viewer = Viewer { scene: Scene(order), screen: each(phone, small_phone) }
+  viewer.scene.aim(recipe_for(order).toss)
+  for round, time in recipe_for(order).times {
+    while viewer.scene.game.time < time + round * 960 { viewer.watch_frame() }
+    var quitter = copy viewer
+    quitter.scene.give_up()
+    quitter.watch_until(scene => scene.game.place is :in_wok)
+    viewer.watch_jump()
+  }
+
+  expect viewer.scene.game.place == :on_plate
 }
