@@ -1,6 +1,7 @@
 // A game as it's shown. This turns seconds into ticks, and keeps what only matters to the eye.
 import math { pi }
 import ./art/camera { Camera }
+import ./art/outlook { Outlook }
 import ./art/point { Point, point_of }
 import ./rules/game { Game, Place, return_ticks }
 import ./rules/hop { Start }
@@ -14,6 +15,12 @@ import ./rules/toss { Toss }
 const seat = Point(0.0, -16.0)
 
 const opening_ticks = 130
+
+// A gliding camera trails its goal by about this many seconds.
+const camera_lag = 1.0 / 3.0
+
+// After this many seconds on a tray, all of its outlook is on the screen.
+const settling_time = 0.9
 
 // How fast the street runs while a jump would lead nearer to the plate.
 const gentle_pace = 0.55
@@ -47,6 +54,11 @@ pub type Scene {
   survey: Survey,
   pace: F64 = 1.0,
   cues: List<Cue> = [],
+
+  // The outlook is of the tray that the last jump lands on. The seconds are real ones, which don't
+  // slow down for gold.
+  outlook: Outlook = Outlook {},
+  seconds_riding: F64 = 0.0,
 
   // When the morning glory came to its present place, and how far off center it landed.
   arrival: Int = 0,
@@ -152,7 +164,15 @@ pub fn Scene.move_camera(edit self, seconds: F64, screen: Point, shows_all: Bool
     Camera.on(@game.street, screen, @focus())
   }
 
-  @camera = @camera.toward(goal, 1.0 - (-3.0 * seconds).exp())
+  (street, hero, is_riding) = (@game.street, @hero_point(), @game.place is :riding(_))
+  outlook = if is_riding { @outlook } else { Outlook {} }
+  glided = @camera.toward(goal.keeping(street, hero, outlook), 1.0 - (-seconds / camera_lag).exp())
+
+  // A glide never catches up with something that moves, so what has to be seen also pushes the
+  // camera along. The outlook does that by degrees, so that a landing doesn't jolt it.
+  @seconds_riding = if is_riding { @seconds_riding + seconds } else { 0.0 }
+  unsettled = max(1.0 - @seconds_riding / settling_time, 0.0)
+  @camera = glided.keeping(street, hero, outlook.scaled(1.0 - unsettled * unsettled))
 }
 
 pub fn Scene.tray_point(self, index: Int) -> Point {
@@ -174,14 +194,15 @@ pub fn Scene.hero_point(self) -> Point {
       next = flight.arc.at(@game.time + 1 - flight.arc.start)
       point_of(@game.position()).toward(point_of(next), @lag)
     }
-    :returning(from, _) => {
-      angle = pi * age / F64(return_ticks)
-      point_of(from).toward(point_of(wok) + seat, (1.0 - angle.cos()) / 2.0)
-        - Point(0.0, 190.0 * angle.sin())
-    }
+    :returning(from, _) => way_home(point_of(from), age)
     :riding(index) => @tray_point(index) + sliding
     :in_wok | :on_plate => point_of(@game.position()) + sliding
   }
+}
+
+fn way_home(from: Point, age: F64) -> Point {
+  angle = pi * min(age / F64(return_ticks), 1.0)
+  from.toward(point_of(wok) + seat, (1.0 - angle.cos()) / 2.0) - Point(0.0, 190.0 * angle.sin())
 }
 
 // The camera looks along the next jump, so that there's time to see where it leads.
@@ -189,6 +210,8 @@ fn Scene.focus(self) -> Point {
   hero = @hero_point()
   ahead = match @game.place {
     :flying(flight) => point_of(flight.end()).toward(hero, 0.4).x
+    :returning(from, _) =>
+      way_home(point_of(from), @ticks_in_place() + camera_lag * F64(ticks_per_second)).x
     :on_plate => hero.x + 140.0
     else => @game.preview().map(flight => point_of(flight.arc.at(40)).x) else hero.x
   }
@@ -202,8 +225,18 @@ fn Scene.tick(edit self) {
   if @game.seasoning.size > spices { @cues.push(:spice) }
   @note_move(before)
   for _ in 0..stretches_per_tick { @survey.extend() }
+  if @next_ride() is some(tray) { @outlook.extend(@survey, tray) }
   if @game.place is :in_wok { @path.clear() }
   if @game.place is :flying(_) { @leave_trace() }
+}
+
+// The tray that the morning glory is on, or is about to land on.
+fn Scene.next_ride(self) -> Int? {
+  match @game.place {
+    :riding(tray) => tray
+    :flying(flight) if flight.ending is :caught(tray) => tray
+    else => none
+  }
 }
 
 fn Scene.leave_trace(edit self) {
@@ -217,6 +250,7 @@ fn Scene.leave_trace(edit self) {
 fn Scene.note_move(edit self, before: Place) {
   if @game.place == before { return }
 
+  if @game.place is :flying(_) { @outlook = Outlook {} }
   @arrival = @game.time
   @landing_offset = match before {
     :flying(flight) => point_of(flight.end().minus(@game.position()))
