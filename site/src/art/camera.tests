@@ -86,8 +86,17 @@ test "an upright phone shows the morning glory all the way from the train to the
 data Viewer { scene: Scene, screen: Point, frames_riding: Int = 0 }
 
 fn Viewer.watch_frame(edit self) {
+  (last_camera, last_hero) = (@scene.camera, @scene.hero_point())
   show_frame(edit @scene, @screen)
   (game, camera) = (@scene.game, @scene.camera)
+
+  // Once the street's opening sweep is over, the camera never cuts.
+  if game.time > 200 {
+    expect (camera.middle - last_camera.middle).abs()
+      < (@scene.hero_point().x - last_hero.x).abs() + 45.0
+    expect 0.97 < camera.scale / last_camera.scale < 1.03
+  }
+
   @frames_riding = if game.place is :riding(_) { @frames_riding + 1 } else { 0 }
   is_settled = @frames_riding >= frame_rate
   if is_settled or game.place is :returning(_, _) {
@@ -154,4 +163,46 @@ test "with the cook's toss, every tray shows all its gold, and the way home from
   }
 
   expect viewer.scene.game.place == :on_plate
+}
+
+test "a ride is drawn at one size, which is only smaller than usual if its gold jumps need that" (
+  order: Order,
+  toss: Toss,
+  width: Width,
+  height: Height,
+) {
+  set_time_limit(120s)
+  var viewer = Viewer { scene: Scene(order), screen: Point(F64(width), F64(height)) }
+  usual = Camera.on(order.street, viewer.screen, Point {}).width()
+  viewer.scene.aim(toss)
+  loop {
+    viewer.watch_until(scene => scene.prospect() == :golden)
+    viewer.watch_jump()
+    if viewer.scene.game.place is not :riding(_) or viewer.scene.is_stranded() { break }
+
+    for _ in 0..3 * frame_rate { viewer.watch_frame() }
+    (settled, deadline) = (viewer.scene.camera.width(), viewer.scene.game.time + 960)
+    var least = 0.0, most = 0.0
+    while viewer.scene.game.time < deadline {
+      viewer.watch_frame()
+      expect (viewer.scene.camera.width() - settled).abs() < 1.0
+      if viewer.scene.prospect() == :golden and viewer.scene.game.preview() is some(flight) {
+        distance = point_of(flight.end().minus(flight.arc.from)).x
+        least = min(least, distance)
+        most = max(most, distance)
+      }
+    }
+
+    expect usual - 1.0 < settled < max(usual + 1.0, most - least + 120.0)
+  }
+}
+
+test "in a window of 1280 by 720, the ride on the train isn't drawn any smaller" {
+  screen = Point(1280.0, 623.0)
+  var scene = after_a_second_on_the_train(screen)
+  for _ in 0..10 * frame_rate {
+    // The chilli hangs at 768, and has 110 pixels of sky above it.
+    expect (scene.camera.height() - 878.0).abs() < 0.5
+    show_frame(edit scene, screen)
+  }
 }
