@@ -297,10 +297,18 @@ dialog h2:focus { outline: none; }
   .sign h2 { font-size: 1.05rem; }
   .sign p { font-size: 0.7rem; }
   .tools { gap: 0.2rem; }
-  .tools button { width: 2.3rem; min-width: 0; }
+  .tools button { width: min(2.3rem, 10.5vw); min-width: 0; }
 
   /* The card covers the controls, which have done their job, and leaves the diner in view. */
   .served { position: fixed; z-index: 1; inset: auto 0 0.5rem; gap: 0.3rem; padding: 1.1rem; }
+}
+
+/* Where there's little sky, the sign shrinks to keep clear of the highest trays. */
+@media (height < 480px), (height < 640px) and (width < 600px) {
+  .top { inset: 0.4rem 0.4rem auto; gap: 0.3rem; }
+  .sign { padding: 0.35rem 0.6rem; }
+  .sign h2 { font-size: 0.95rem; line-height: 1.15; }
+  .sign p { font-size: 0.7rem; line-height: 1.15; }
 }
 
 /* A phone on its side needs all the height that it can get for the street. */

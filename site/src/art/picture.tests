@@ -329,3 +329,23 @@ test "on a phone's dense screen, with the camera following, the dots still lead 
   for dot in uncovered_dots(visit.preview()) { expect visit.color(dot) == gold }
   expect visit.color(Order.bus_stop_lane.street.plate.plus(pixels(0, -8))) == cream
 }
+
+test "an upright phone draws the morning glory on the train, and the plate that it would land on" {
+  set_time_limit(120s)
+  recipe = recipe_for(:skytrain_road)
+  var visit = Visit(:skytrain_road, recipe.toss)
+  for time in recipe.times[..3] {
+    visit.wait_until(scene => scene.game.time >= time)
+    visit.go()
+  }
+
+  visit.wait_until(
+    scene => scene.game.preview()?.ending is some(:served) and scene.ticks_in_place() > 60.0
+  )
+  for (width, height) in [(390, 800), (320, 480)] {
+    visit.paint(width, height, pixel_ratio: 3.0)
+    expect forecast(visit.tab) == "lands on the plate!"
+    expect visit.color(visit.position().plus(pixels(0, 16))) == stem_green
+    expect visit.has_hoop(visit.preview().end(), 16)
+  }
+}
