@@ -45,6 +45,7 @@ async function check() {
   if (!await touch("canvas")) return "a touch on the street doesn't ask again";
   if (!await touch(".tools button")) return "a touch on another button doesn't ask again";
   if (!await asks(".go", KeyboardEvent, "keydown", "keyup")) return "a key doesn't ask again";
+  if (!await asks(".go", TouchEvent, "touchstart", "touchend")) return "a touch's end doesn't ask";
   state = "running";
   return await touch(".go") ? "sound that's running is asked to resume" : "ok";
 }

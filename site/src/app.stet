@@ -2,6 +2,7 @@ import widgets/shortcuts
 import widgets/tooltips
 import ./keys
 import ./play
+import ./sound
 import ./views/dock { Dock }
 import ./views/help { Help }
 import ./views/orders { ServedCard, StreetList }
@@ -18,6 +19,9 @@ view Page() {
         keys.run(command, event)
       }
     }
+    on.keyup={sound.resume()}
+    on.pointerup={sound.resume()}
+    on.touchend={sound.resume()}
   >
     <h1 class="sr-only">"One Toss to Supper"</h1>
     <div class="stage">

@@ -21,6 +21,18 @@ pub fn wake() {
   if @audio is none and window.supports("AudioContext") { @audio = AudioContext() }
 }
 
+// A phone may not allow sound until a press finishes. A request that's refused is never answered,
+// so the next mustn't wait for it.
+pub action resume() {
+  restart if running
+
+  context = @audio else return
+  if context.state is not :suspended | :interrupted { return }
+
+  // The game goes on in silence, and the next press asks again.
+  await context.resume() catch _ { return }
+}
+
 pub fn play(cue: Cue) {
   if not @is_on { return }
   context = @audio else return
