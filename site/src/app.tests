@@ -248,7 +248,7 @@ test "muting is remembered" {
 test "the help opens by key, and keys don't reach the street behind it" {
   tab = open_game()
   tab.press("?")
-  expect tab.is_visible("Aim higher")
+  expect tab.is_visible("Aim higher") and tab.has_text(css(".help"), "no sure way across")
   tab.press("up")
   tab.press("space")
   tab.click("Close")

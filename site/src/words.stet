@@ -21,8 +21,7 @@ pub fn situation(scene: Scene) -> Text {
     :flying(_) => "Wheee!"
     :riding(_) if scene.is_stranded() and scene.is_hopeless() =>
       "This toss has no sure way on from here. Go back to the wok, and aim again or ask the cook."
-    :riding(_) if scene.is_stranded() =>
-      "There's no sure way on from here, but your toss is good. Go back to the wok, and follow the gold dots."
+    :riding(_) if scene.is_stranded() => "There's no sure way on from here, but your toss is good. Go back to the wok, and follow the gold dots."
     :riding(index) => about_riding(game.street.trays[index].carrier)
     :returning(_, _) => "No harm done. A puff of steam takes you back to the wok."
     :on_plate => "The waiter catches you without looking."

@@ -12,11 +12,17 @@ pub view Help() {
     </p>
     <ul class="legend">
       <li class="golden">
-        "Big gold dots land, and once you’re riding, they lead toward the plate."
+        "Big gold dots lead to the plate. Go only on gold, and you’ll always get there."
       </li>
-      <li class="safe">"Green dots land too, but don’t get you any closer to supper."</li>
+      <li class="safe">
+        "Green dots land too, but either don’t lead on, or are a fluke that’s over in a blink."
+      </li>
       <li>"Small white dots miss, which only takes you back to the wok."</li>
     </ul>
+    <p>
+      "A sure way needs no flukes. Just after you aim, the wok warns you if your toss has no sure way across. "
+      "On a tray that has no sure way on, you’re told whether to keep your toss or aim again."
+    </p>
     <p>
       "Whatever you let go by will come round again. The garlic, chilli and lime are just for glory."
     </p>
