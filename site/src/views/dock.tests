@@ -88,3 +88,15 @@ test "the warning and the longest hint fit together in any window" {
   expect status(tab).starts_with(hopeless)
   expect_words_to_fit(tab)
 }
+
+test "the button's longest words fit inside it, even on the smallest phone" {
+  set_time_limit(120s)
+  tab = open_street("Grand Parade")
+  tab.click("Ask the cook")
+  for landing in ["bus", "hoist"] { jump_to(tab, landing) }
+  expect becomes_true(30s, () => forecast(tab) == "lands on the skytrain")
+  for (width, height) in [(320, 480), (360, 640), (480, 320), (600, 480)] {
+    tab.resize(width, height)
+    expect tab.bounding_box(css("#forecast")).width <= tab.bounding_box(css(".go")).width - 4.0
+  }
+}
