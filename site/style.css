@@ -293,6 +293,7 @@ dialog h2:focus { outline: none; }
 
   .dock p:has(strong) { font-size: 0.85rem; }
   .extras { height: 100%; }
+  .go span { font-size: min(1em, 3.75vw); }
   .sign { padding-inline: 0.8rem; }
   .sign h2 { font-size: 1.05rem; }
   .sign p { font-size: 0.7rem; }
