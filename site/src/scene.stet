@@ -149,6 +149,15 @@ pub fn Scene.prospect(self) -> Prospect {
   claim (result != :poor)
     == (@game.preview() is some(flight) and flight.ending is :caught(_) | :served)
 
+  // They're gold just when the jump leads onward from where you are, as one to the plate does.
+  claim if @game.preview() is some(flight) {
+    (result == :golden) == match @game.place {
+      _ if flight.ending is :served => true
+      :riding(tray) => @survey.leads_onward(:tray(tray), flight.ending)
+      else => @survey.leads_onward(:wok, flight.ending)
+    }
+  }
+
   ending = @game.preview()?.ending else return :poor
   if ending is :bumped | :fell { return :poor }
   start: Start = if @game.place is :riding(tray) { :tray(tray) } else { :wok }

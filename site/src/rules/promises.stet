@@ -2,6 +2,7 @@
 // The page never calls these. Each plays the real game, so that its claims can say how that ends.
 import ./flight { Age, Arc, Flight, ends_alike, passes_near }
 import ./game { Game, Place, hangs_near, return_ticks, run_out_of_time }
+import ./hop { jump_from }
 import ./space { ticks_per_second }
 import ./street { Spice, Street, wok }
 import ./toss { Toss }
@@ -133,6 +134,17 @@ pub proof fn every_jump_repeats_the_toss(cooking: Game, rider: Game, age: Age) {
       (rider.street.trays[index].at(rider.time), rider.street.trays[index].at(rider.time + 1))
     jump.arc.at(age).x == now.x + (toss.arc.at(age).x - wok.x) + (next.x - now.x) * age
       and jump.arc.at(age).y == now.y + (toss.arc.at(age).y - wok.y) + (next.y - now.y) * age
+  }
+}
+
+// The jumps that a survey tries are the ones that the game offers.
+pub proof fn surveys_the_real_jumps(game: Game) {
+  claim if game.place is :in_wok {
+    game.preview() == jump_from(:wok, game.street, game.toss, game.time)
+  }
+
+  claim if game.place is :riding(index) {
+    game.preview() == jump_from(:tray(index), game.street, game.toss, game.time)
   }
 }
 

@@ -1,7 +1,7 @@
 // Where one toss can lead in one street, by sure hops. A player may wait as long as they like, and
 // the traffic repeats, so one cycle has every hop that there is.
 import ./flight { Ending }
-import ./hop { Hop, Start, jump_from, sure_ticks }
+import ./hop { Hop, Start, is_offered_from, is_sure, is_sure_before, jump_from, sure_ticks }
 import ./street { Street }
 import ./toss { Toss }
 import ./traffic { cycle }
@@ -16,17 +16,42 @@ pub type Survey {
   // the survey is complete.
   jumps_left: Map<Start, Int> = Map(),
 }
+  claim 0 <= @ticks_tried <= cycle
+  // Though it skips most ticks, it finds every sure hop of its own toss, and nothing else.
+  claim every hop: Hop {
+    @sure_hops.has(hop) == is_sure_before(@ticks_tried, hop, @street, @toss)
+  }
+  claim if @ticks_tried == cycle {
+    are_fewest(@jumps_left, @sure_hops)
+  } else {
+    @jumps_left.size == 0
+  }
 
 pub fn Survey.new(take street: Street, toss: Toss) -> Survey { Survey { street, toss } }
 
 // Tries the next stretch of the cycle, so that no one frame has to wait for it all.
 pub fn Survey.extend(edit self) {
+  claim @toss == old @toss and identical(@street, old @street)
+
   if @is_complete() { return }
 
-  @try_stretch(:wok)
-  for tray in 0..@street.trays.size { @try_stretch(:tray(tray)) }
+  try_stretch(edit @sure_hops, @street, @toss, :wok, @ticks_tried)
+  for tray in 0..@street.trays.size {
+    invariant every hop: Hop {
+      is_tried = not (hop.from is :tray(index) and index >= tray)
+      @sure_hops.has(hop) == is_sure_before(
+        if is_tried { min(@ticks_tried + sure_ticks, cycle) } else { @ticks_tried },
+        hop,
+        @street,
+        @toss,
+      )
+    }
+
+    try_stretch(edit @sure_hops, @street, @toss, :tray(tray), @ticks_tried)
+  }
+
   @ticks_tried = min(@ticks_tried + sure_ticks, cycle)
-  if @is_complete() { @count_jumps() }
+  if @ticks_tried == cycle { @jumps_left = count_jumps(@sure_hops) }
 }
 
 pub fn Survey.is_complete(self) -> Bool { @ticks_tried == cycle }
@@ -57,36 +82,116 @@ fn Survey.is_progress(self, tray: Int, next: Int) -> Bool {
 
 // A run that begins in this stretch and is long enough must include the stretch's last tick. So
 // only the hop that's on offer then needs a closer look.
-fn Survey.try_stretch(edit self, from: Start) {
-  end = @ticks_tried + sure_ticks
-  hop = Hop { from, to: jump_from(from, @street, @toss, end - 1).ending }
-  if hop.to is :bumped | :fell or @sure_hops.has(hop) { return }
+fn try_stretch(edit hops: List<Hop>, street: Street, toss: Toss, from: Start, begin: Int) {
+  claim every hop: Hop {
+    hops.has(hop)
+      == ((old hops).has(hop)
+        or (hop.from == from
+          and hop.to is :caught(_) | :served
+          and any first in begin..min(begin + sure_ticks, cycle) {
+            is_offered_from(first, hop, street, toss)
+          }))
+  }
 
-  for first in @ticks_tried..min(end, cycle) {
-    if hop.lasts(@street, @toss, first) {
-      @sure_hops.push(hop)
+  end = begin + sure_ticks
+  offered = Hop { from, to: jump_from(from, street, toss, end - 1).ending }
+  if offered.to is :bumped | :fell or hops.has(offered) { return }
+
+  for first in begin..min(end, cycle) {
+    if offered.lasts(street, toss, first) {
+      prove is_offered_from(first, offered, street, toss)
+      hops.push(offered)
       return
     }
   }
 }
 
-fn Survey.jumps_after(self, ending: Ending) -> Int? {
+fn jumps_after(jumps_left: Map<Start, Int>, ending: Ending) -> Int? {
   match ending {
     :served => 0
-    :caught(tray) => @jumps_left.get(:tray(tray))
+    :caught(tray) => jumps_left.get(:tray(tray))
     :bumped | :fell => none
   }
 }
 
-// Works back from the plate, a jump at a time.
-fn Survey.count_jumps(edit self) {
-  for jumps in 0..=@street.trays.size {
-    for hop in @sure_hops {
-      if not @jumps_left.has(hop.from) and @jumps_after(hop.to) == jumps {
-        @jumps_left[hop.from] = jumps + 1
+// Works back from the plate, a jump at a time, until that finds nowhere new.
+fn count_jumps(hops: [Hop]) -> Map<Start, Int> {
+  claim are_fewest(result, hops)
+
+  var jumps_left = Map<Start, Int>(), jumps = 0
+  loop {
+    invariant jumps >= 0 and every _, count in jumps_left { count <= jumps }
+    invariant are_enough(jumps_left, hops)
+    invariant every hop in hops {
+      is_counted(hop, jumps_left) or jumps_after(jumps_left, hop.to) == jumps
+    }
+
+    var has_grown = false
+    for at, hop in hops {
+      invariant every _, count in jumps_left {
+        count <= jumps or (has_grown and count == jumps + 1)
+      }
+
+      invariant are_enough(jumps_left, hops)
+      invariant every index in 0..hops.size {
+        is_counted(hops[index], jumps_left)
+          or (jumps_after(jumps_left, hops[index].to) is some(then)
+            and (then > jumps or (then == jumps and index >= at)))
+      }
+
+      if not jumps_left.has(hop.from) and jumps_after(jumps_left, hop.to) == jumps {
+        jumps_left[hop.from] = jumps + 1
+        has_grown = true
       }
     }
+
+    if not has_grown { return jumps_left }
+    jumps += 1
   }
+}
+
+// Each place that has a way to the plate is counted, by its shortest, and no other is.
+spec fn are_fewest(jumps_left: Map<Start, Int>, hops: [Hop]) -> Bool {
+  are_enough(jumps_left, hops) and every hop in hops { is_counted(hop, jumps_left) }
+}
+
+spec fn are_enough(jumps_left: Map<Start, Int>, hops: [Hop]) -> Bool {
+  every start, count in jumps_left {
+    count >= 1 and any hop in hops {
+      hop.from == start and jumps_after(jumps_left, hop.to) == count - 1
+    }
+  }
+}
+
+spec fn is_counted(hop: Hop, jumps_left: Map<Start, Int>) -> Bool {
+  if jumps_after(jumps_left, hop.to) is some(then) {
+    jumps_left.get(hop.from) is some(count) and count <= then + 1
+  }
+}
+
+// A landing that leads onward is sure, and leaves you where another sure hop leads onward. With
+// never_leads_round, that means that following them ends on the plate.
+pub proof fn never_strands(survey: Survey, from: Start, tray: Int) {
+  require survey.leads_onward(from, :caught(tray))
+  claim is_sure(Hop { from, to: :caught(tray) }, survey.street, survey.toss)
+  claim not survey.is_dead_end(:tray(tray)) and has_way_on(survey, :tray(tray))
+
+  warns_of_just_dead_ends(survey, :tray(tray))
+}
+
+// From a dead end, sure hops only lead to other dead ends. From anywhere else, one leads onward.
+pub proof fn warns_of_just_dead_ends(survey: Survey, from: Start) {
+  require survey.is_complete()
+  claim survey.is_dead_end(from) == not has_way_on(survey, from)
+  claim every to: Ending {
+    if survey.is_dead_end(from) and is_sure(Hop { from, to }, survey.street, survey.toss) {
+      to is :caught(tray) and survey.is_dead_end(:tray(tray))
+    }
+  }
+}
+
+spec fn has_way_on(survey: Survey, from: Start) -> Bool {
+  any hop in survey.sure_hops { hop.from == from and survey.leads_onward(from, hop.to) }
 }
 
 // Someone who only takes jumps that lead onward never comes back to a tray that they've left.
