@@ -25,8 +25,10 @@ const settling_time = 0.9
 // How fast the street runs while a jump would lead nearer to the plate.
 const gentle_pace = 0.55
 
-// At this rate, a survey takes a little of each frame, and is done in under a third of a second.
-const stretches_per_tick = 6
+// A survey takes a little of each frame. It's done in 36 ticks in the wok, where a drag keeps
+// starting it afresh, and in 18 once the toss is made.
+const stretches_while_aiming = 3
+const stretches_once_tossed = 6
 
 const ticks_per_footprint = 3
 const ticks_per_chime = 12
@@ -233,7 +235,8 @@ fn Scene.tick(edit self) {
   @game.tick()
   if @game.seasoning.size > spices { @cues.push(:spice) }
   @note_move(before)
-  for _ in 0..stretches_per_tick { @survey.extend() }
+  stretches = if @game.place is :in_wok { stretches_while_aiming } else { stretches_once_tossed }
+  for _ in 0..stretches { @survey.extend() }
   if @next_ride() is some(tray) { @outlook.extend(@survey, tray) }
   if @game.place is :in_wok { @path.clear() }
   if @game.place is :flying(_) { @leave_trace() }

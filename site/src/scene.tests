@@ -130,7 +130,7 @@ test "a new aim's landings are green until its own verdict, but the same aim kee
   expect scene.prospect() == :golden
   scene.aim(Toss { reach: 11, height: 22 })
   expect scene.prospect() == :safe
-  scene.advance(0.5)
+  scene.advance(0.65)
   expect scene.prospect() == :golden
 }
 
