@@ -8,23 +8,42 @@ import ./scene { Scene }
 
 // What's happening, and what to do about it.
 pub fn situation(scene: Scene) -> Text {
-  // A player is only sent to find another toss if theirs has no sure way across.
-  claim if result.contains("aim again") or result.contains("ask the cook") { scene.is_hopeless() }
-  claim if result.contains("your toss is good") { scene.is_stranded() and not scene.is_hopeless() }
-  claim result.contains("no sure way on") == scene.is_stranded()
+  // A rider is told of a dead end just when they're on one, and their toss is blamed just when it
+  // has no sure way across.
+  claim judges(result, scene.is_stranded(), scene.is_hopeless())
 
+  proof hints_blame_nothing(scene.order)
   game = scene.game
   match game.place {
     :in_wok if game.toss == recipe_for(scene.order).toss =>
       "“This toss gets across,” says the cook, “and with every spice, if you time it well.”"
     :in_wok => introduction(scene.order)
     :flying(_) => "Wheee!"
-    :riding(_) if scene.is_stranded() and scene.is_hopeless() =>
-      "This toss has no sure way on from here. Go back to the wok, and aim again or ask the cook."
-    :riding(_) if scene.is_stranded() => "There's no sure way on from here, but your toss is good. Go back to the wok, and follow the gold dots."
-    :riding(index) => about_riding(game.street.trays[index].carrier)
+    :riding(index) =>
+      advice(game.street.trays[index].carrier, scene.is_stranded(), scene.is_hopeless())
     :returning(_, _) => "No harm done. A puff of steam takes you back to the wok."
     :on_plate => "The waiter catches you without looking."
+  }
+}
+
+spec fn judges(words: Str, is_stranded: Bool, is_hopeless: Bool) -> Bool {
+  opaque
+  words.contains("no sure way on") == is_stranded
+    and words.contains("your toss is good") == (is_stranded and not is_hopeless)
+    and (words.contains("aim again") or words.contains("ask the cook"))
+      == (is_stranded and is_hopeless)
+}
+
+proof fn hints_blame_nothing(order: Order) { claim judges(introduction(order), false, false) }
+
+fn advice(carrier: Carrier, is_stranded: Bool, is_hopeless: Bool) -> Text {
+  claim judges(result, is_stranded, is_hopeless)
+
+  if not is_stranded { return about_riding(carrier) }
+  if is_hopeless {
+    "This toss has no sure way on from here. Go back to the wok, and aim again or ask the cook."
+  } else {
+    "There's no sure way on from here, but your toss is good. Go back to the wok, and follow the gold dots."
   }
 }
 
