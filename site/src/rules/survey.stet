@@ -175,8 +175,6 @@ pub proof fn never_strands(survey: Survey, from: Start, tray: Int) {
   require survey.leads_onward(from, :caught(tray))
   claim is_sure(Hop { from, to: :caught(tray) }, survey.street, survey.toss)
   claim not survey.is_dead_end(:tray(tray)) and has_way_on(survey, :tray(tray))
-
-  warns_of_just_dead_ends(survey, :tray(tray))
 }
 
 // From a dead end, sure hops only lead to other dead ends. From anywhere else, one leads onward.
