@@ -121,7 +121,7 @@ button:hover:enabled { filter: brightness(1.05); }
 @keyframes arrive { from { opacity: 0; translate: 0 1rem; } }
 
 .served h2, dialog h2 { font-size: 1.7rem; }
-.served .stars { font-size: 2rem; }
+.served canvas { width: 9rem; height: auto; }
 .onward { background: var(--gold); }
 
 .thanks {
@@ -310,6 +310,7 @@ dialog h2:focus { outline: none; }
   .sign { padding: 0.35rem 0.6rem; }
   .sign h2 { font-size: 0.95rem; line-height: 1.15; }
   .sign p { font-size: 0.7rem; line-height: 1.15; }
+  .served canvas { width: 6rem; }
 }
 
 /* A phone on its side needs all the height that it can get for the street. */
@@ -325,7 +326,7 @@ dialog h2:focus { outline: none; }
   .extras button { min-height: 1.8rem; }
   .go { padding-inline: 0; }
   .served { gap: 0.1rem; padding: 0.9rem; }
-  .served h2, .served .stars { font-size: 1.3rem; }
+  .served h2 { font-size: 1.3rem; }
   .thanks { font-size: 1rem; }
 }
 

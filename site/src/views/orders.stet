@@ -1,6 +1,8 @@
 // The list of streets, and the card that appears when one has been crossed.
+import browser
 import icons { Icon }
 import widgets/dialog
+import ../art/dish
 import ../play
 import ../rules/menu { Order }
 import ../words
@@ -37,7 +39,7 @@ pub view ServedCard() {
   live next = play.progress.next_after(@order)
 
   <section class="served" aria-label="Served">
-    <Stars count={play.scene.game.seasoning.size}/>
+    <Dish/>
     <h2>
       if @next is none { "Everyone has had supper!" } else { "Supper is served!" }
     </h2>
@@ -55,6 +57,20 @@ pub view ServedCard() {
       }
     </div>
   </section>
+}
+
+// The words under the heading say the same.
+view Dish() {
+  <canvas
+    width="540"
+    height="270"
+    aria-hidden="true"
+    on.mount={
+      if element.get_context("2d") is some(context) {
+        dish.draw(context, play.scene.game.seasoning)
+      }
+    }
+  ></canvas>
 }
 
 // A star for each spice. The words beside them say the same.

@@ -1,4 +1,4 @@
-import test_tabs { BrowserTab, becomes_true, css, wait }
+import test_tabs { BrowserTab, TestColor, becomes_true, css, wait }
 import ../helpers { aim, forecast, jump_to, open_game, status }
 import ../rules/menu { Order }
 
@@ -18,6 +18,39 @@ fn open_with_progress(saved: Str) -> BrowserTab {
   tab
 }
 
+// A place in the card's picture, which is 180 wide, and the color of what may be there.
+const dish_marks: List<(Text, F64, F64, TestColor)> = [
+  ("morning glory", 90.0, 49.0, TestColor { r: 134, g: 209, b: 90, a: 255 }),
+  ("garlic", 42.0, 51.0, TestColor { r: 255, g: 249, b: 233, a: 255 }),
+  ("chilli", 140.0, 52.0, TestColor { r: 229, g: 62, b: 68, a: 255 }),
+  ("lime", 114.0, 60.0, TestColor { r: 181, g: 217, b: 119, a: 255 }),
+]
+
+fn in_dish(tab: BrowserTab) -> List<Text> {
+  picture = css(".served canvas")
+  scale = tab.bounding_box(picture).width / 180.0
+  dish_marks
+    .filter(((_, x, y, color)) => tab.color_at(picture, x * scale, y * scale) == color)
+    .map(mark => mark.0)
+}
+
+test "the card shows the dish with just the spices that were gathered, and no stars" {
+  set_time_limit(120s)
+  (reach, height, words, shown) = each(
+    ("20", "3", "Morning glory, perfectly plain.", "morning glory"),
+    ("19", "16", "Morning glory with garlic.", "morning glory, garlic"),
+  )
+  tab = open_game()
+  tab.type("Reach", reach)
+  tab.type("Height", height)
+  cross_by_bus(tab)
+  for (wide, tall) in [(320, 480), (480, 320), (800, 560)] {
+    tab.resize(wide, tall)
+    expect tab.texts(css(".dish")) == [words] and in_dish(tab).join(", ") == shown
+    expect tab.count(css(".served .stars")) == 0
+  }
+}
+
 test "a supper is described, remembered, and followed by the next street" {
   tab = open_game()
   tab.type("Reach", "16")
@@ -31,7 +64,7 @@ test "a supper is described, remembered, and followed by the next street" {
   jump_to(tab, "plate!")
   wait(1.2s)
   expect tab.texts(css(".dish")) == ["Morning glory with garlic, chilli and lime. Perfect!"]
-  expect tab.count(css(".served .won")) == 3
+  expect in_dish(tab) == ["morning glory", "garlic", "chilli", "lime"]
   tab.press("space")
   expect tab.texts(css(".sign > *")) == ["Baker’s Hoist", "Street 2 of 8 · 0 of 3 spices"]
   expect tab.is_visible("Toss")
