@@ -1,11 +1,16 @@
 // The tiles along the morning glory's path, which flash as it goes by and then keep twinkling.
 import ./backdrop { Backdrop, tile_size }
-import ./enamel { berry, cream, gold, mint, rgb }
+import ./enamel { berry, cream, gold, mint, plum, rgb }
 import ./pen { Pen }
 import ./point { Point, point_of, scatter }
 import ../scene { Footprint, Scene }
 
 const white = rgb(0xffffff)
+
+// White alone is lost on a pale wall, so the tiles on the path itself have dark grout.
+const grout = plum.mixed(berry, 0.25)
+const grout_width = 2.2
+
 const flash_ticks = 55.0
 const burst_ticks = 110.0
 
@@ -15,16 +20,20 @@ pub fn draw_path(pen: Pen, scene: Scene, backdrop: Backdrop) {
     for number in 0..(if flash > 0.0 { 6 } else { 1 }) {
       tile = backdrop.tile_behind(near(footprint, number), scene.camera)
       twinkle = (scene.clock() * 0.06 + scatter(footprint.time, number) * 40.0).sin()
-      afterglow = if number == 0 { 0.42 + 0.2 * twinkle } else { 0.0 }
-      pen.faded(max(flash * 0.85, afterglow), () => {
-        pen.rimless().box(tile.x + 1.0, tile.y + 1.0, tile_size - 2.0, tile_size - 2.0, 2.0, white)
-      })
+      glow = if number == 0 { 0.92 + 0.08 * twinkle } else { flash * 0.85 }
+      pen.faded(glow, () => draw_tile(pen.rimless(), tile, is_on_path: number == 0))
 
       if number < 2 and twinkle > 0.8 {
         pen.sparkle(tile + Point(3.0, 3.0), (twinkle - 0.8) * (45.0 + 45.0 * flash), white)
       }
     }
   }
+}
+
+fn draw_tile(pen: Pen, corner: Point, is_on_path: Bool = false) {
+  if is_on_path { pen.box(corner.x, corner.y, tile_size, tile_size, 3.0, grout) }
+  side = tile_size - 2.0 * grout_width
+  pen.box(corner.x + grout_width, corner.y + grout_width, side, side, 2.0, white)
 }
 
 // A fountain of sparkles for the waiter's catch.

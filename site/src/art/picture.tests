@@ -349,3 +349,25 @@ test "an upright phone draws the morning glory on the train, and the plate that 
     expect visit.has_hoop(visit.preview().end(), 16)
   }
 }
+
+// How light a color looks, from 0 to 255.
+fn lightness(color: TestColor) -> Int { (3 * color.r + 6 * color.g + color.b) / 10 }
+
+test "the glinting path stands out from a butter-colored house, long after the jump" {
+  set_time_limit(120s)
+  var visit = Visit(:bus_stop_lane, Toss { reach: 16, height: 10 })
+
+  // This toss is at (220, 293), (232, 314) and (244, 329) after 15, 21 and 27 ticks, in front of
+  // the second house. These are the corners of those tiles.
+  tiles = [pixels(210, 280), pixels(224, 308), pixels(238, 322)]
+  edges = tiles.map(tile => tile.plus(pixels(7, 1)))
+  middles = tiles.map(tile => tile.plus(pixels(7, 7)))
+  visit.wait_until(scene => scene.game.preview()?.ending is some(:caught(_)))
+  visit.go()
+  visit.wait_until(scene => scene.game.place is :riding(_) and scene.ticks_in_place() > 60.0)
+  visit.look()
+  wall = visit.color(pixels(203, 315))
+  expect wall.r > wall.g > wall.b + 30 and lightness(wall) > 190
+  for edge in visit.colors(edges) { expect lightness(edge) < lightness(wall) - 70 }
+  for middle in visit.colors(middles) { expect lightness(middle) > 220 }
+}
