@@ -25,7 +25,10 @@ pub fn draw(context: CanvasRenderingContext2D, seasoning: [Spice]) {
   pen.oval(0.0, 16.0, 84.0, 24.0, mint)
   pen.line("M-76 16 a76 20 0 0 0 152 0 a76 20 0 0 0 -152 0", 2.0, jade)
   pen.rimless().oval(0.0, 15.0, 64.0, 15.0, mint.mixed(cream, 0.6))
-  pen.faded(0.9, () => pen.line("M-52 -14 q-7 -7 0 -13 t0 -13 M52 -16 q-7 -7 0 -13 t0 -13", 3.5, steel))
+  pen.faded(
+    0.9,
+    () => pen.line("M-52 -14 q-7 -7 0 -13 t0 -13 M52 -16 q-7 -7 0 -13 t0 -13", 3.5, steel),
+  )
   pen.at(Point(0.0, 2.0), wide: 1.15, tall: 1.15, () => food.draw_tangle(pen, :delighted, 0.0, 0.5))
   for spice in seasoning { pen.at(place_of(spice), () => food.draw_spice(pen, spice)) }
 }

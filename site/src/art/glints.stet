@@ -31,7 +31,10 @@ pub fn draw_path(pen: Pen, scene: Scene, backdrop: Backdrop) {
 }
 
 fn draw_tile(pen: Pen, corner: Point, is_on_path: Bool = false) {
-  if is_on_path { pen.box(corner.x, corner.y, tile_size, tile_size, 3.0, grout) }
+  if is_on_path {
+    pen.box(corner.x, corner.y, tile_size, tile_size, 3.0, grout)
+  }
+
   side = tile_size - 2.0 * grout_width
   pen.box(corner.x + grout_width, corner.y + grout_width, side, side, 2.0, white)
 }

@@ -25,12 +25,12 @@ const themes = [
   Theme { reach: :long, height: :middling, feat: :rides(:bus) },
   Theme { reach: :middling, height: :low, feat: :goes_under },
   Theme { reach: :short, height: :tall, feat: :folds_backward },
-  Theme { reach: :long, height: :low, feat: :rides(:tuk_tuk) },
+  Theme { reach: :long, height: :low, feat: :goes_under },
   Theme { reach: :middling, height: :tall, feat: :goes_over },
-  Theme { reach: :short, height: :low, feat: :rides(:bystander) },
+  Theme { reach: :short, height: :low, feat: :rides(:tuk_tuk) },
   Theme { reach: :long, height: :tall, feat: :rides(:skytrain) },
-  Theme { reach: :short, height: :middling, feat: :rides(:bicycle) },
-  Theme { reach: :long, height: :low, feat: :rides(:skytrain) },
+  Theme { reach: :short, height: :middling, feat: :rides(:bystander) },
+  Theme { reach: :long, height: :low, feat: :rides(:bicycle) },
   Theme { reach: :short, height: :tall, feat: :rides(:hoist) },
 ]
 

@@ -79,8 +79,11 @@ pub fn draft(number: Number, seed: Int) -> Draft? {
 
 // Catches the arc with a new tray, and returns the jump onward from that.
 fn Builder.add_ride(edit self, arc: Arc) -> Arc? {
+  // Only pot lids come two in a row, like stepping stones.
+  last = @trays.last()?.carrier
   choices = Carrier.all.filter(
-    carrier => levels_for(carrier).0 < highest_landing(arc) and @trays.last()?.carrier != carrier
+    carrier => levels_for(carrier).0 < highest_landing(arc)
+      and (carrier != last or carrier is :bystander)
   )
   if choices.is_empty() { return none }
   tray = try @add_tray(arc, choices[@dice.below(choices.size)], @lap)
@@ -107,7 +110,7 @@ fn Builder.add_tray(edit self, arc: Arc, carrier: Carrier, lap: Lap) -> Tray? {
   leg = try descend(arc, meeting.y)
   @legs.push(leg)
 
-  x = (arc.at(leg.ticks).x - meeting.x) / pixel + roll(edit @dice, -10, 25)
+  x = (arc.at(leg.ticks).x - meeting.x) / pixel + @off_center()
   lead = (phase - arc.start - leg.ticks).floor_mod(lap)
   tray = Tray { carrier, home: Vector { x: x * pixel, y: unplaced.home.y }, lap, lead }
   @trays.push(tray)
@@ -118,7 +121,7 @@ fn Builder.add_plate(edit self, arc: Arc, levels: (Int, Int)) -> Vector? {
   level = try @level_under(arc, levels)
   leg = try descend(arc, level * pixel)
   @legs.push(leg)
-  pixels(arc.at(leg.ticks).x / pixel + roll(edit @dice, -10, 10), level)
+  pixels(arc.at(leg.ticks).x / pixel + @off_center(), level)
 }
 
 // The first jump from that phase of the tray's lap, once its rider has had a breather.
@@ -134,6 +137,9 @@ fn Builder.jump_off(self, tray: Tray, phase: Int) -> Arc {
   start = ready + wait
   Arc { from: tray.at(start), velocity: @toss.velocity().plus(tray.motion(start)), start }
 }
+
+// A landing near the rim leaves little room for a longer toss, or for a shorter one.
+fn Builder.off_center(edit self) -> Int { roll(edit @dice, -32, 32) }
 
 // Half of these are nearly as high as they can be, so that a lower toss falls short.
 fn Builder.level_under(edit self, arc: Arc, levels: (Int, Int)) -> Int? {

@@ -7,8 +7,8 @@ import ../traffic { Carrier, Tray }
 // The cook's cart reaches this far.
 const cart_end = 236
 
-// The strollers' walk and the view of the whole street both suit a street of up to this length.
-const furthest_plate = 2950
+// Any further, and the view of the whole street would be too small to read.
+const furthest_plate = 3600
 
 // Any higher, and the camera would have to draw the street smaller than any of the evening's.
 const highest_spice = 800
@@ -33,15 +33,15 @@ table extent_of(carrier: Carrier) -> (Int, Int, Int) {
 }
 
 pub fn is_tidy(street: Street) -> Bool {
-  terrace = room_for_terrace(street.plate)
-  lanterns = street.lanterns.map(room_for_lanterns)
-  spices = street.garnishes.map(room_for_spice)
+  fixtures = street.lanterns.map(room_for_lanterns)
+    + street.garnishes.map(room_for_spice)
+    + rooms_for_terrace(street.plate)
   routes = street.trays.map(tray => room_for_route(tray, extent_of(tray.carrier).1))
-  street.plate.x / pixel <= furthest_plate
-    and spices.all(spice => spice.top <= highest_spice)
+  street.plate.x <= furthest_plate * pixel
+    and street.garnishes.all(garnish => garnish.at.y <= highest_spice * pixel)
     and have_their_own_road(street)
-    and are_apart(lanterns + spices + [terrace])
-    and routes.all(route => not (lanterns + spices + [terrace]).any(other => route.meets(other)))
+    and are_apart(fixtures)
+    and routes.all(route => not fixtures.any(fixture => route.meets(fixture)))
 }
 
 // Only twins share a stretch of road, and only a bicycle goes under the terrace.
@@ -83,8 +83,11 @@ fn room_for_spice(garnish: Garnish) -> Room {
   Room { left: x - 32, right: x + 32, bottom: y - 32, top: y + 32 }
 }
 
-// The plate, the waiter and the diner. The stilts under them are behind the road.
-fn room_for_terrace(plate: Vector) -> Room {
+// The waiter with the plate, and the diner's booth. The stilts under them are behind the road.
+fn rooms_for_terrace(plate: Vector) -> List<Room> {
   (x, y) = (plate.x / pixel, plate.y / pixel)
-  Room { left: x - 56, right: x + 312, bottom: y - 90, top: y + 50 }
+  [
+    Room { left: x - 56, right: x + 94, bottom: y - 90, top: y + 22 },
+    Room { left: x + 94, right: x + 312, bottom: y - 90, top: y + 100 },
+  ]
 }
