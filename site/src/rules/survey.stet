@@ -61,6 +61,9 @@ pub fn Survey.is_dead_end(self, start: Start) -> Bool {
   @is_complete() and not @jumps_left.has(start)
 }
 
+// How many jumps the shortest sure way from there takes.
+pub fn Survey.fewest_jumps(self, start: Start) -> Int? { @jumps_left.get(start) }
+
 // A jump onto the plate always leads onward, even if it's a fluke or the survey isn't complete.
 pub fn Survey.leads_onward(self, from: Start, to: Ending) -> Bool {
   :caught(next) = to else return to is :served
@@ -78,6 +81,23 @@ fn Survey.is_progress(self, tray: Int, next: Int) -> Bool {
   jumps_then = @jumps_left.get(:tray(next)) else return false
   is_further = @street.trays[next].midway().x > @street.trays[tray].midway().x
   jumps_then < jumps or (jumps_then == jumps and is_further)
+}
+
+// What a whole survey would say of the wok, without trying the trays that the toss never reaches.
+pub fn has_sure_way(street: Street, toss: Toss) -> Bool {
+  var reached: List<Start> = [:wok], tried = 0
+  while reached.get(tried) is some(from) {
+    var hops = List<Hop>()
+    for begin in 0..cycle by sure_ticks { try_stretch(edit hops, street, toss, from, begin) }
+    for hop in hops {
+      :caught(tray) = hop.to else return true
+      if not reached.has(:tray(tray)) { reached.push(:tray(tray)) }
+    }
+
+    tried += 1
+  }
+
+  false
 }
 
 // A run that begins in this stretch and is long enough must include the stretch's last tick. So

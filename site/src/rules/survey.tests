@@ -141,7 +141,10 @@ test "the survey agrees with a model that tries every tick" (order: Order, toss:
   (survey, model) = (survey_of(order.street, toss), Model(order.street, toss))
   for start in starts_of(order.street) {
     expect survey.is_dead_end(start) == (model.fewest_jumps(start) is none)
+    expect survey.fewest_jumps(start) == model.fewest_jumps(start)
   }
+
+  expect has_sure_way(order.street, toss) == (model.fewest_jumps(:wok) is not none)
 
   for hop, run in model.runs {
     expect survey.leads_onward(hop.from, hop.to) == model.is_gold(hop, run)
