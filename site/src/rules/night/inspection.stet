@@ -31,8 +31,8 @@ table most_answers(number: Number) -> Int {
 
 data Jump { from: Start, flight: Flight }
 
-pub fn first_sound_seed(number: Number) -> Int {
-  var seed = 0
+pub fn first_sound_seed(number: Number, from: Int = 0) -> Int {
+  var seed = from
   while not (draft(number, seed) is some(drafted) and flaw_in(number, drafted) is none) {
     seed += 1
   }
