@@ -3,6 +3,7 @@ import ./rules/game { Game }
 import ./rules/menu { Order, recipe_for }
 import ./rules/progress { Progress }
 import ./rules/street { Spice }
+import ./rules/toss { Toss }
 import ./rules/traffic { Carrier }
 import ./scene { Scene }
 
@@ -129,4 +130,27 @@ table introduction(order: Order) -> Str {
   :skytrain_road  => "There’s a train to catch, if you can get up to it."
   :builders_yard  => "Go over the first lanterns, and under the second."
   :grand_parade   => "The cook’s mother is waiting. You’ll need every shape of jump that you know."
+}
+
+// A night order's hint, which gives the shape of the cook's toss and not its numbers.
+fn night_hint(toss: Toss) -> Str {
+  claim result.contains("short") == (toss.reach <= 12)
+  claim result.contains("long") == (toss.reach >= 18)
+  claim result.contains("low") == (toss.height <= 12)
+  claim result.contains("tall") == (toss.height >= 18)
+
+  hint_for(toss.reach, toss.height)
+}
+
+// Mind words such as "along", "follow" and "stall", which have a hint inside them.
+table hint_for(reach: Int, height: Int) -> Str {
+  1..=12  | 1..=12  => "The cook keeps it short and low, so as not to wake the neighbors."
+  1..=12  | 13..=17 => "A short toss will do. Let the night traffic do the traveling."
+  1..=12  | _       => "The cook’s toss is short and tall, like steam from a kettle."
+  13..=17 | 1..=12  => "Keep it low, like a cat crossing the street after dark."
+  13..=17 | 13..=17 => "The cook is giving nothing away tonight."
+  13..=17 | _       => "This one needs a tall toss. Aim for the moon."
+  _       | 1..=12  => "The cook skims it long and low, like a stone across the canal."
+  _       | 13..=17 => "It’s a long toss tonight. Put your shoulder into it."
+  _       | _       => "Make it long and tall, and give the night owls something to see."
 }
