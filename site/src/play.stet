@@ -24,7 +24,7 @@ pub type Panel = streets | help
 live saved = storage.slot("progress", Progress {})
 pub live progress = @saved.value
 
-pub var scene = Scene(@progress.first_waiting() else Order.bus_stop_lane)
+pub var scene = Scene(@progress.first_waiting() else Order.evening(:bus_stop_lane))
 pub var panel: Panel? = none
 pub var shows_all = false
 var press: Press? = none

@@ -67,12 +67,12 @@ pub type Scene {
   landing_offset: Point = Point {},
 }
   // The street that's played is the one whose recipe is proved to get across.
-  claim identical(@game.street, @order.street)
+  claim identical(@game.street, @order.street())
   // The colors and the warnings are never those of an earlier aim, or of another street.
   claim @survey.toss == @game.toss and identical(@survey.street, @game.street)
 
 pub fn Scene.new(order: Order) -> Scene {
-  game = Game(order.street)
+  game = Game(order.street())
   Scene { order, survey: Survey(game.street, game.toss), game }
 }
 

@@ -1,11 +1,11 @@
 import ./rules/flight { Ending }
-import ./rules/menu { recipe_for }
+import ./rules/menu { Evening, recipe_for, whole_menu }
 import ./rules/toss { Notch }
 import ./rules/traffic { cycle }
 
 test "the street keeps the same time at any frame rate" {
   rate = each(16, 64, 128)
-  var scene = Scene(:bus_stop_lane)
+  var scene = Scene(:evening(:bus_stop_lane))
   for _ in 0..2 * rate { scene.advance(1.0 / F64(rate)) }
   expect scene.game.time == 120
 }
@@ -21,7 +21,7 @@ fn Scene.ticks_in(edit self, frames: Int) -> Int {
 }
 
 test "the street slows down for a jump that leads onward, and speeds up once it's taken" {
-  var scene = Scene(:bus_stop_lane)
+  var scene = Scene(:evening(:bus_stop_lane))
   scene.wait_for(:caught(0))
   scene.go()
   scene.wait_for(:served)
@@ -31,7 +31,7 @@ test "the street slows down for a jump that leads onward, and speeds up once it'
 }
 
 test "the glinting path follows the jump, and is gone once you're back in the wok" {
-  var scene = Scene(:bus_stop_lane)
+  var scene = Scene(:evening(:bus_stop_lane))
   scene.aim(Toss { reach: 1, height: 10 })
   scene.go()
   scene.advance(0.5)
@@ -42,7 +42,7 @@ test "the glinting path follows the jump, and is gone once you're back in the wo
 }
 
 test "after a fall, the steam carries the morning glory from the road to the wok without a skip" {
-  var scene = Scene(:bus_stop_lane)
+  var scene = Scene(:evening(:bus_stop_lane))
   scene.aim(Toss { reach: 1, height: 10 })
   scene.go()
   while scene.game.place is not :in_wok {
@@ -56,7 +56,7 @@ test "after a fall, the steam carries the morning glory from the road to the wok
 }
 
 test "a landing is only golden if it gets you somewhere" {
-  var scene = Scene(:bus_stop_lane)
+  var scene = Scene(:evening(:bus_stop_lane))
   scene.wait_for(:caught(0))
   expect scene.prospect() == :golden
   scene.go()
@@ -72,7 +72,7 @@ test "a landing is only golden if it gets you somewhere" {
 
 test "a hop from a bus to a bicycle and back again isn't golden both ways" {
   (tuk_tuk, bus, bicycle) = (0, 1, 6)
-  var scene = aimed(:rush_hour, 20, 7), prospects = List<Prospect>()
+  var scene = aimed(:evening(:rush_hour), 20, 7), prospects = List<Prospect>()
   for tray in [tuk_tuk, bus, bicycle, bus] {
     scene.wait_for(:caught(tray))
     prospects.push(scene.prospect())
@@ -86,7 +86,7 @@ test "a hop from a bus to a bicycle and back again isn't golden both ways" {
 test "from Rush Hour's first tuk-tuk, the bus is golden, but the bicycle is a fluke" {
   (tuk_tuk, bus, bicycle) = (0, 1, 6)
   (tray, prospect) = each((bus, Prospect.golden), (bicycle, Prospect.safe))
-  var scene = Scene(:rush_hour)
+  var scene = Scene(:evening(:rush_hour))
   scene.aim(Toss { reach: 15, height: 18 })
   scene.wait_for(:caught(tuk_tuk))
   scene.go()
@@ -110,20 +110,20 @@ fn Scene.prospect_of(edit self, ending: Ending) -> Prospect {
 }
 
 test "from the wok, only a sure hop to a tray with a sure way on is golden" {
-  (order, reach, height, tray, prospect) = each(
-    (Order.grand_parade, 13, 22, 0, Prospect.golden),
-    (Order.bell_alley, 15, 15, 0, Prospect.safe),
-    (Order.bell_alley, 10, 22, 0, Prospect.golden),
-    (Order.bakers_hoist, 10, 16, each(0, 1), Prospect.golden),
-    (Order.bakers_hoist, 11, 12, each(0, 1), Prospect.safe),
-    (Order.bus_stop_lane, 10, 16, each(0, 1), Prospect.safe),
+  (evening, reach, height, tray, prospect) = each(
+    (Evening.grand_parade, 13, 22, 0, Prospect.golden),
+    (Evening.bell_alley, 15, 15, 0, Prospect.safe),
+    (Evening.bell_alley, 10, 22, 0, Prospect.golden),
+    (Evening.bakers_hoist, 10, 16, each(0, 1), Prospect.golden),
+    (Evening.bakers_hoist, 11, 12, each(0, 1), Prospect.safe),
+    (Evening.bus_stop_lane, 10, 16, each(0, 1), Prospect.safe),
   )
-  var scene = aimed(order, reach, height)
+  var scene = aimed(:evening(evening), reach, height)
   expect scene.prospect_of(:caught(tray)) == prospect
 }
 
 test "a new aim's landings are green until its own verdict, but the same aim keeps its gold" {
-  var scene = aimed(:bell_alley, 10, 22)
+  var scene = aimed(:evening(:bell_alley), 10, 22)
   scene.wait_for(:caught(0))
   scene.advance(0.1)
   scene.aim(Toss { reach: 10, height: 22 })
@@ -136,7 +136,7 @@ test "a new aim's landings are green until its own verdict, but the same aim kee
 
 test "nine ticks from the hoist to the plate need no warning, and eight do but still serve supper" {
   (reach, height, is_sure) = each((10, 16, true), (11, 12, false))
-  var scene = aimed(:bakers_hoist, reach, height)
+  var scene = aimed(:evening(:bakers_hoist), reach, height)
   expect scene.is_hopeless() == not is_sure
   for tray in [0, 2] {
     expect (scene.prospect_of(:caught(tray)) == :golden) == is_sure
@@ -150,7 +150,7 @@ test "nine ticks from the hoist to the plate need no warning, and eight do but s
 }
 
 test "a bus that's caught by a fluke has no warning, since it has a sure way on" {
-  var scene = aimed(:bus_stop_lane, 10, 16)
+  var scene = aimed(:evening(:bus_stop_lane), 10, 16)
   scene.wait_for(:caught(each(0, 1)))
   scene.go()
   expect scene.prospect_of(:served) == :golden
@@ -158,7 +158,7 @@ test "a bus that's caught by a fluke has no warning, since it has a sure way on"
 }
 
 test "the verdict comes within a second of the aim, even to someone who tosses at once" {
-  var scene = Scene(each(Order.all))
+  var scene = Scene(each(whole_menu))
   scene.aim(Toss { reach: 1, height: 1 })
   expect not scene.is_hopeless()
   if each(false, true) { scene.go() }
@@ -167,7 +167,7 @@ test "the verdict comes within a second of the aim, even to someone who tosses a
 }
 
 test "the cook's toss is never called hopeless, even just after one that was" {
-  order = each(Order.all)
+  order = each(whole_menu)
   var scene = aimed(order, 1, 1)
   scene.aim(recipe_for(order).toss)
   for _ in 0..100 {
@@ -192,7 +192,7 @@ test "whoever goes only on gold is served" (order: Order, toss: Toss, dawdles: [
 }
 
 test "with the cook's toss, going soon after the dots turn gold crosses every street" {
-  order = each(Order.all)
+  order = each(whole_menu)
   var scene = Scene(order), golden_frames = 0
   scene.aim(recipe_for(order).toss)
   while scene.game.place is not :on_plate {
@@ -206,7 +206,7 @@ test "with the cook's toss, going soon after the dots turn gold crosses every st
 }
 
 test "each thing that happens is heard once" {
-  var scene = Scene(:bus_stop_lane)
+  var scene = Scene(:evening(:bus_stop_lane))
   scene.aim(Toss { reach: 16, height: 22 })
   scene.wait_for(:caught(0))
   expect scene.take_cues().is_empty()

@@ -1,6 +1,7 @@
 // What the page says to the player.
 import ./rules/game { Game }
-import ./rules/menu { Order, recipe_for }
+import ./rules/menu { Evening, Order, evening_menu, night_menu, recipe_for }
+import ./rules/night/owls { owl_for }
 import ./rules/progress { Progress }
 import ./rules/street { Spice }
 import ./rules/toss { Toss }
@@ -87,12 +88,30 @@ pub fn dish(seasoning: [Spice]) -> Text {
 expect dish([:lime]) == "Morning glory with lime."
 expect dish([:garlic, :chilli]) == "Morning glory with garlic and chilli."
 
-pub fn tally(progress: Progress) -> Text {
-  orders = Order.all.size
-  "{progress.served_count()} of {orders} suppers served, with {progress.spice_count()} of {orders * Spice.all.size} spices."
+// The line under the street's name.
+pub fn caption(order: Order, spices: Int) -> Text {
+  place = match order {
+    :evening(evening) => "Street {evening.number()} of {evening_menu.size}"
+    :night(number) => "{number} of {night_menu.size}"
+  }
+
+  "{place} · {spices} of 3 spices"
+}
+
+pub fn evening_tally(progress: Progress) -> Text { tally(progress, evening_menu, "suppers") }
+pub fn night_tally(progress: Progress) -> Text { tally(progress, night_menu, "night orders") }
+
+fn tally(progress: Progress, orders: [Order], noun: Str) -> Text {
+  (served, spices) = (progress.served_count(orders), progress.spice_count(orders))
+  "{served} of {orders.size} {noun} served, with {spices} of {orders.size * Spice.all.size} spices."
 }
 
 pub table thanks(order: Order) -> Str {
+  :evening(evening) => evening_thanks(evening)
+  :night(number)    => owl_for(number).thanks
+}
+
+table evening_thanks(evening: Evening) -> Str {
   :bus_stop_lane  => "That’s the first thing to arrive on time by that bus."
   :bakers_hoist   => "I have always admired a good rise."
   :bell_alley     => "It came in backward, but perfectly in tune."
@@ -122,6 +141,11 @@ table about_riding(carrier: Carrier) -> Str {
 }
 
 table introduction(order: Order) -> Str {
+  :evening(evening) => evening_hint(evening)
+  :night(_)         => night_hint(recipe_for(order).toss)
+}
+
+table evening_hint(evening: Evening) -> Str {
   :bus_stop_lane  => "Drag to aim, and toss when the dots turn gold. That toss is the only jump you get."
   :bakers_hoist   => "The baker dines upstairs. Find something that’s going up."
   :bell_alley     => "Ride under the lanterns, and come at the plate backward. A short, tall toss folds best."

@@ -7,7 +7,7 @@ import ./pen { Pen }
 import ./point { Point, scatter }
 import ./sky
 import ./town
-import ../rules/menu { Order }
+import ../rules/menu { Evening, Order }
 
 pub const tile_size = 14.0
 
@@ -25,14 +25,14 @@ pub type Backdrop {
 }
 
 pub fn Backdrop.new(order: Order) -> Backdrop {
-  dusk = F64(Int(order)) / F64(Order.all.size - 1)
-  var houses = town.shophouses(order.number(), dusk)
-  if order.number() == 1 { town.add_title(edit houses) }
-  layers = [
-    layer(sky.sunset(dusk), 0.2),
-    layer(sky.skyline(order.number(), dusk), 0.55),
-    layer(houses, 1.0),
-  ]
+  (seed, dusk) = match order {
+    :evening(evening) => (evening.number(), F64(Int(evening)) / F64(Evening.all.size - 1))
+    :night(number) => (Evening.all.size + number, 1.0)
+  }
+
+  var houses = town.shophouses(seed, dusk)
+  if order is :evening(:bus_stop_lane) { town.add_title(edit houses) }
+  layers = [layer(sky.sunset(dusk), 0.2), layer(sky.skyline(seed, dusk), 0.55), layer(houses, 1.0)]
 
   Backdrop { order, stars: glaze(sky.stars()), layers, pavement: glaze(town.pavement()) }
 }

@@ -1,5 +1,5 @@
 import ./point { point_of }
-import ../rules/menu { Order, recipe_for }
+import ../rules/menu { Order, evening_menu, recipe_for }
 import ../rules/space { pixels }
 import ../rules/toss { Toss }
 import ../scene { Scene }
@@ -44,8 +44,8 @@ fn show_frame(edit scene: Scene, screen: Point) {
 }
 
 fn after_a_second_on_the_train(screen: Point) -> Scene {
-  var scene = Scene(:skytrain_road)
-  recipe = recipe_for(:skytrain_road)
+  var scene = Scene(:evening(:skytrain_road))
+  recipe = recipe_for(:evening(:skytrain_road))
   scene.aim(recipe.toss)
   while scene.game.place != :riding(2) {
     if recipe.times.has(scene.game.time) { scene.go() }
@@ -151,7 +151,7 @@ test "a rider sees where gold lands, and the way home" (
 
 test "with the cook's toss, every tray shows all its gold, and the way home from it" {
   set_time_limit(120s)
-  order = each(Order.all)
+  order = each(evening_menu)
   var viewer = Viewer { scene: Scene(order), screen: each(phone, small_phone) }
   viewer.scene.aim(recipe_for(order).toss)
   for round, time in recipe_for(order).times {
@@ -173,7 +173,7 @@ test "a ride is drawn at one size, which is only smaller than usual if its gold 
 ) {
   set_time_limit(120s)
   var viewer = Viewer { scene: Scene(order), screen: Point(F64(width), F64(height)) }
-  usual = Camera.on(order.street, viewer.screen, Point {}).width()
+  usual = Camera.on(order.street(), viewer.screen, Point {}).width()
   viewer.scene.aim(toss)
   loop {
     viewer.watch_until(scene => scene.prospect() == :golden)

@@ -5,7 +5,7 @@ import ./point { Point }
 import ../helpers { aim, canvas, forecast, open_game, status }
 import ../rules/flight { Ending, Flight }
 import ../rules/game { Game }
-import ../rules/menu { Order, recipe_for }
+import ../rules/menu { Evening, Order, evening_menu, recipe_for }
 import ../rules/space { Vector, pixels }
 import ../rules/street { Spice }
 import ../rules/toss { Toss }
@@ -27,7 +27,7 @@ data Visit { tab: BrowserTab, scene: Scene }
 fn Visit.new(order: Order, toss: Toss) -> Visit {
   tab = open_game(width: 480, height: 360)
   tab.press("s")
-  tab.click("Go to {order.title}")
+  tab.click("Go to {order.title()}")
   tab.type("Reach", "{toss.reach}")
   tab.type("Height", "{toss.height}")
   var scene = Scene(order)
@@ -123,8 +123,8 @@ fn is_close(place: Vector, other: Vector, across: Int, up: Int) -> Bool {
 
 test "the trays, the plate, the lanterns and the spices are drawn where a jump meets them" {
   set_time_limit(120s)
-  order = each(Order.all)
-  street = order.street
+  order = each(evening_menu)
+  street = order.street()
 
   // The weakest toss keeps its dots out of the way.
   var visit = Visit(order, Toss { reach: 1, height: 1 })
@@ -218,8 +218,8 @@ const parade_jumps: List<(Vector, Text)> = [
 
 test "from the wok, a bus, a hoist, the skytrain, a pot lid and a bicycle, the preview is true" {
   set_time_limit(180s)
-  (street, recipe) = (Order.grand_parade.street, recipe_for(:grand_parade))
-  var visit = Visit(:grand_parade, recipe.toss)
+  (street, recipe) = (Evening.grand_parade.street, recipe_for(:evening(:grand_parade)))
+  var visit = Visit(:evening(:grand_parade), recipe.toss)
   for jump, (velocity, landing) in parade_jumps {
     visit.wait_until(scene => scene.game.time >= recipe.times[jump] - 2)
     visit.look()
@@ -256,7 +256,7 @@ fn Visit.ride_until(edit self, ending: Ending) {
 test "a miss and a bump each have white dots that stop at a cross, and the button says which" {
   set_time_limit(120s)
   (ending, words) = each((Ending.bumped, "bumps a lantern"), (Ending.fell, "misses"))
-  var visit = Visit(:lantern_market, Toss { reach: 15, height: 28 })
+  var visit = Visit(:evening(:lantern_market), Toss { reach: 15, height: 28 })
   visit.ride_until(ending)
   visit.look()
   flight = visit.preview()
@@ -276,7 +276,7 @@ test "a miss and a bump each have white dots that stop at a cross, and the butto
 
 test "a landing that gets you nowhere has green dots" {
   set_time_limit(120s)
-  var visit = Visit(:bus_stop_lane, Toss {})
+  var visit = Visit(:evening(:bus_stop_lane), Toss {})
   visit.ride_until(:caught(1))
   visit.look()
   expect forecast(visit.tab) == "lands on the bus" and visit.tab.count(css(".go.ready")) == 0
@@ -299,9 +299,9 @@ fn Visit.has_face_at(self, middle: Vector) -> Bool {
 
 test "the morning glory sits where its dots begin, and flies through them" {
   set_time_limit(120s)
-  (street, recipe) = (Order.bus_stop_lane.street, recipe_for(:bus_stop_lane))
+  (street, recipe) = (Evening.bus_stop_lane.street, recipe_for(:evening(:bus_stop_lane)))
   seat = pixels(0, 16)
-  var visit = Visit(:bus_stop_lane, recipe.toss)
+  var visit = Visit(:evening(:bus_stop_lane), recipe.toss)
   for time in recipe.times {
     visit.wait_until(scene => scene.game.time >= time)
     visit.look()
@@ -322,18 +322,18 @@ test "the morning glory sits where its dots begin, and flies through them" {
 
 test "on a phone's dense screen, with the camera following, the dots still lead to the plate" {
   set_time_limit(120s)
-  var visit = Visit(:bus_stop_lane, recipe_for(:bus_stop_lane).toss)
+  var visit = Visit(:evening(:bus_stop_lane), recipe_for(:evening(:bus_stop_lane)).toss)
   visit.ride_until(:served)
   visit.paint(390, 800, pixel_ratio: 3.0)
   expect visit.scene.camera.left() > 200.0
   for dot in uncovered_dots(visit.preview()) { expect visit.color(dot) == gold }
-  expect visit.color(Order.bus_stop_lane.street.plate.plus(pixels(0, -8))) == cream
+  expect visit.color(Evening.bus_stop_lane.street.plate.plus(pixels(0, -8))) == cream
 }
 
 test "an upright phone draws the morning glory on the train, and the plate that it would land on" {
   set_time_limit(120s)
-  recipe = recipe_for(:skytrain_road)
-  var visit = Visit(:skytrain_road, recipe.toss)
+  recipe = recipe_for(:evening(:skytrain_road))
+  var visit = Visit(:evening(:skytrain_road), recipe.toss)
   for time in recipe.times[..3] {
     visit.wait_until(scene => scene.game.time >= time)
     visit.go()
@@ -355,7 +355,7 @@ fn lightness(color: TestColor) -> Int { (3 * color.r + 6 * color.g + color.b) / 
 
 test "the glinting path stands out from a butter-colored house, long after the jump" {
   set_time_limit(120s)
-  var visit = Visit(:bus_stop_lane, Toss { reach: 16, height: 10 })
+  var visit = Visit(:evening(:bus_stop_lane), Toss { reach: 16, height: 10 })
 
   // This toss is at (220, 293), (232, 314) and (244, 329) after 15, 21 and 27 ticks, in front of
   // the second house. These are the corners of those tiles.

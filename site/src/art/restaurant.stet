@@ -5,7 +5,8 @@ import ./kitchen { draw_awning }
 import ./pen { Pen }
 import ./people { Person, draw_legs, leg_length, skins }
 import ./point { Point, point_of }
-import ../rules/menu { Order }
+import ../rules/menu { Evening, Order }
+import ../rules/night/owls { NightOwl, owl_for }
 import ../scene { Scene }
 
 // How far below the plate the terrace's floor is.
@@ -14,6 +15,11 @@ const floor = 104.0
 const waiter = Person { shirt: cream, skin: skins[0], headwear: :cropped }
 
 table diner_of(order: Order) -> Person {
+  :evening(evening) => evening_diner(evening)
+  :night(number)    => night_diner(owl_for(number))
+}
+
+table evening_diner(evening: Evening) -> Person {
   :bus_stop_lane  => Person { shirt: berry, skin: skins[1], headwear: :bun }
   :bakers_hoist   => Person { shirt: butter, skin: skins[0], headwear: :toque }
   :bell_alley     => Person { shirt: jade, skin: skins[2], headwear: :bun }
@@ -22,6 +28,22 @@ table diner_of(order: Order) -> Person {
   :skytrain_road  => Person { shirt: teal, skin: skins[1], headwear: :cropped, hair: berry }
   :builders_yard  => Person { shirt: gold, skin: skins[2], headwear: :straw_hat }
   :grand_parade   => Person { shirt: plum, skin: skins[1], headwear: :bun, hair: steel }
+}
+
+table night_diner(owl: NightOwl) -> Person {
+  :nurse    => Person { shirt: cream, skin: skins[1], headwear: :bun }
+  :watchman => Person { shirt: teal, skin: skins[2], headwear: :cap, hair: steel }
+  :driver   => Person { shirt: mint, skin: skins[1], headwear: :cap }
+  :singer   => Person { shirt: berry, skin: skins[0], headwear: :bun, hair: gold }
+  :student  => Person { shirt: steel, skin: skins[0], headwear: :cropped }
+  :florist  => Person { shirt: rose, skin: skins[2], headwear: :bun, hair: cream }
+  :ferryman => Person { shirt: teal, skin: skins[2], headwear: :straw_hat, hair: steel }
+  :printer  => Person { shirt: wood, skin: skins[0], headwear: :cropped, hair: steel }
+  :boxer    => Person { shirt: berry, skin: skins[2], headwear: :cropped }
+  :sweeper  => Person { shirt: jade, skin: skins[1], headwear: :straw_hat }
+  :host     => Person { shirt: plum, skin: skins[0], headwear: :cropped, hair: jade }
+  :father   => Person { shirt: mint, skin: skins[1], headwear: :cropped, hair: wood }
+  :writer   => Person { shirt: plum, skin: skins[2], headwear: :bun, hair: berry }
 }
 
 pub fn draw(pen: Pen, scene: Scene) {

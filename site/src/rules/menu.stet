@@ -1,25 +1,56 @@
-// The evening's orders, each of which has a street to cross and a diner who is waiting.
+// The orders, each of which has a street to cross and a diner who is waiting.
+import ./night/brief { Number, night_orders }
+import ./night/owls { owl_for }
+import ./night/seeds { night_order }
 import ./recipe { Recipe }
 import ./street { Spice, Street }
 import ./streets
 import ./toss { Notch, Toss }
 
-pub table Order  | title: Str       | diner: Str                       | street: Street {
-  bus_stop_lane  | "Bus Stop Lane"  | "Auntie Noi"                     | streets.bus_stop_lane
-  bakers_hoist   | "Baker’s Hoist"  | "Mr. Lek, the baker"             | streets.bakers_hoist
-  bell_alley     | "Bell Alley"     | "Ploy, the piano tuner"          | streets.bell_alley
-  rush_hour      | "Rush Hour"      | "Inspector Chai"                 | streets.rush_hour
-  lantern_market | "Lantern Market" | "Madame Dao, who tells fortunes" | streets.lantern_market
-  skytrain_road  | "Skytrain Road"  | "Fah, the stargazer"             | streets.skytrain_road
-  builders_yard  | "Builders’ Yard" | "Big Somchai, the foreman"       | streets.builders_yard
-  grand_parade   | "Grand Parade"   | "The cook’s mother"              | streets.grand_parade
+pub table Evening | title: Str       | diner: Str                       | street: Street {
+  bus_stop_lane   | "Bus Stop Lane"  | "Auntie Noi"                     | streets.bus_stop_lane
+  bakers_hoist    | "Baker’s Hoist"  | "Mr. Lek, the baker"             | streets.bakers_hoist
+  bell_alley      | "Bell Alley"     | "Ploy, the piano tuner"          | streets.bell_alley
+  rush_hour       | "Rush Hour"      | "Inspector Chai"                 | streets.rush_hour
+  lantern_market  | "Lantern Market" | "Madame Dao, who tells fortunes" | streets.lantern_market
+  skytrain_road   | "Skytrain Road"  | "Fah, the stargazer"             | streets.skytrain_road
+  builders_yard   | "Builders’ Yard" | "Big Somchai, the foreman"       | streets.builders_yard
+  grand_parade    | "Grand Parade"   | "The cook’s mother"              | streets.grand_parade
 }
 
-pub fn Order.number(self) -> Int { Int(self) + 1 }
-pub fn Order.next(self) -> Order? { Order.all.get(@number()) }
+pub fn Evening.number(self) -> Int { Int(self) + 1 }
+pub fn Evening.next(self) -> Evening? { Evening.all.get(@number()) }
+
+pub type Order = evening(Evening) | night(Number)
+
+pub const evening_menu = Evening.all.map(evening => Order.evening(evening))
+pub const night_menu = List.filled_by(night_orders, index => Order.night(index + 1))
+pub const whole_menu = evening_menu + night_menu
+
+pub fn Order.street(self) -> read Street {
+  match self {
+    :evening(evening) => evening.street
+    :night(number) => night_order(number).street
+  }
+}
+
+pub table Order.title(self) -> Text {
+  :evening(evening) => evening.title
+  :night(number)    => "Night Order {number}"
+}
+
+pub table Order.diner(self) -> Str {
+  :evening(evening) => evening.diner
+  :night(number)    => owl_for(number).diner
+}
 
 // The cook's own way across each street.
 pub table recipe_for(order: Order) -> Recipe {
+  :evening(evening) => evening_recipe(evening)
+  :night(number)    => night_order(number).recipe
+}
+
+table evening_recipe(evening: Evening) -> Recipe {
   :bus_stop_lane  => recipe(16, 22, [127, 297])
   :bakers_hoist   => recipe(17, 18, [95, 402, 518])
   :bell_alley     => recipe(10, 22, [385, 566, 916])
@@ -35,11 +66,11 @@ fn recipe(reach: Notch, height: Notch, times: [Int]) -> Recipe {
 }
 
 fn is_served_with_every_spice(order: Order) -> Bool {
-  game = recipe_for(order).play(order.street)
+  game = recipe_for(order).play(order.street())
   game.place == :on_plate and Spice.all.all(spice => game.seasoning.has(spice))
 }
 
 // The build plays every recipe to work this out.
-const servable = Order.all.filter(is_served_with_every_spice)
+const servable = whole_menu.filter(is_served_with_every_spice)
 
 pub proof fn every_street_can_be_crossed(order: Order) { claim servable.has(order) }

@@ -1,6 +1,6 @@
 import ./flight { Arc, follow }
 import ./game { Game }
-import ./menu { Order, recipe_for }
+import ./menu { Evening, Order, evening_menu, recipe_for }
 import ./space { pixels }
 import ./traffic { Tray }
 
@@ -31,7 +31,7 @@ test "only the trays in step with the toss have a way to the plate" {
 }
 
 test "a longer way round leads onward, but a swap with the vehicle behind doesn't" {
-  survey = survey_of(Order.rush_hour.street, recipe_for(:rush_hour).toss)
+  survey = survey_of(Evening.rush_hour.street, recipe_for(:evening(:rush_hour)).toss)
   expect survey.jumps_left.get(:tray(2)) == survey.jumps_left.get(:tray(1))
   expect survey.leads_onward(:tray(1), :caught(2))
   expect not survey.leads_onward(:tray(3), :caught(4))
@@ -64,7 +64,7 @@ fn after_jump(take game: Game) -> Game {
 
 test "a tray is called a dead end just when no play without a fluke gets from it to the plate" {
   set_time_limit(120s)
-  order = each(Order.all)
+  order = each(evening_menu)
 
   // Each of these lands on some tray of every street.
   toss = each(
@@ -73,7 +73,7 @@ test "a tray is called a dead end just when no play without a fluke gets from it
     Toss { reach: 16, height: 3 },
     Toss { reach: 24, height: 30 },
   )
-  var game = Game(order.street)
+  var game = Game(order.street())
   game.aim(toss)
   while after_jump(game).place is not :riding(_) {
     expect game.time < cycle
@@ -83,7 +83,7 @@ test "a tray is called a dead end just when no play without a fluke gets from it
   rider = after_jump(game)
   :riding(tray) = rider.place else panic("the loop waited for a catch")
   var visited = List<Int>()
-  expect survey_of(order.street, toss).is_dead_end(:tray(tray))
+  expect survey_of(order.street(), toss).is_dead_end(:tray(tray))
     == not can_be_served(rider, edit visited)
 }
 
@@ -138,13 +138,13 @@ fn Model.is_gold(self, hop: Hop, run: Int) -> Bool {
 
 test "the survey agrees with a model that tries every tick" (order: Order, toss: Toss) {
   set_time_limit(120s)
-  (survey, model) = (survey_of(order.street, toss), Model(order.street, toss))
-  for start in starts_of(order.street) {
+  (survey, model) = (survey_of(order.street(), toss), Model(order.street(), toss))
+  for start in starts_of(order.street()) {
     expect survey.is_dead_end(start) == (model.fewest_jumps(start) is none)
     expect survey.fewest_jumps(start) == model.fewest_jumps(start)
   }
 
-  expect has_sure_way(order.street, toss) == (model.fewest_jumps(:wok) is not none)
+  expect has_sure_way(order.street(), toss) == (model.fewest_jumps(:wok) is not none)
 
   for hop, run in model.runs {
     expect survey.leads_onward(hop.from, hop.to) == model.is_gold(hop, run)
@@ -152,7 +152,7 @@ test "the survey agrees with a model that tries every tick" (order: Order, toss:
 }
 
 test "a hop that lasts nine ticks is sure, and one that lasts eight isn't" {
-  (street, hoist) = (Order.bakers_hoist.street, Start.tray(2))
+  (street, hoist) = (Evening.bakers_hoist.street, Start.tray(2))
   (toss, ticks) = each((Toss { reach: 10, height: 16 }, 9), (Toss { reach: 11, height: 12 }, 8))
   expect Model(street, toss).runs.get(Hop { from: hoist, to: :served }) == ticks
   expect survey_of(street, toss).is_dead_end(hoist) == (ticks == 8)
@@ -160,7 +160,7 @@ test "a hop that lasts nine ticks is sure, and one that lasts eight isn't" {
 
 test "those nine ticks are found wherever they fall, even across the end of the round" {
   set_time_limit(120s)
-  bakery = Order.bakers_hoist.street
+  bakery = Evening.bakers_hoist.street
   for lead in 0..240 {
     street = Street { ..bakery, trays: [Tray { ..bakery.trays[2], lead }] }
     expect not survey_of(street, Toss { reach: 10, height: 16 }).is_dead_end(:tray(0))
@@ -169,15 +169,15 @@ test "those nine ticks are found wherever they fall, even across the end of the 
 
 test "each street has as many tosses with a sure way across as its owner counted" {
   set_time_limit(10m)
-  order = each(Order.all)
+  evening = each(Evening.all)
   var count = 0
   for reach in 1..=30 {
     for height in 1..=30 {
-      if not survey_of(order.street, Toss { reach, height }).is_dead_end(:wok) { count += 1 }
+      if not survey_of(evening.street, Toss { reach, height }).is_dead_end(:wok) { count += 1 }
     }
   }
 
-  expect count == [595, 593, 397, 739, 250, 441, 485, 262][Int(order)]
+  expect count == [595, 593, 397, 739, 250, 441, 485, 262][Int(evening)]
 }
 
 // Whether a player reaches the plate within so many jumps, whichever of their choices they take.
@@ -192,9 +192,9 @@ fn is_sure_of_supper(choices: [Hop], start: Start, jumps: Int) -> Bool {
 
 test "jumps that lead onward reach the plate, except from a dead end" (order: Order, toss: Toss) {
   set_time_limit(120s)
-  (starts, survey) = (starts_of(order.street), survey_of(order.street, toss))
+  (starts, survey) = (starts_of(order.street()), survey_of(order.street(), toss))
   choices =
-    Model(order.street, toss).runs.keys().filter(hop => survey.leads_onward(hop.from, hop.to))
+    Model(order.street(), toss).runs.keys().filter(hop => survey.leads_onward(hop.from, hop.to))
   for from in starts {
     // A fluke onto the plate is the only way on from a dead end.
     expect is_sure_of_supper(choices, from, starts.size)

@@ -4,23 +4,24 @@ import icons { Icon }
 import widgets/dialog
 import ../art/dish
 import ../play
-import ../rules/menu { Order }
+import ../rules/menu { Evening, Order }
 import ../words
 
 pub view StreetList() {
   <dialog.Dialog aria-label="Tonight’s orders" on.close={play.close_panel()}>
     <h2>"Tonight’s orders"</h2>
-    <p class="tally">{words.tally(play.progress)}</p>
+    <p class="tally">{words.evening_tally(play.progress)}</p>
     <div class="orders">
-      for order in Order.all {
+      for evening in Evening.all {
+        order = Order.evening(evening)
         <button
-          aria-label="Go to {order.title}"
-          aria-describedby="best-{order.name}"
+          aria-label="Go to {evening.title}"
+          aria-describedby="best-{evening.name}"
           aria-current={order == play.scene.order}
           on.click={play.visit(order)}
         >
-          <strong>"{order.number()}. {order.title}"</strong>
-          <span id="best-{order.name}">
+          <strong>"{evening.number()}. {evening.title}"</strong>
+          <span id="best-{evening.name}">
             if play.progress.best(order) is some(spices) {
               <Stars count={spices}/>"Served, {spices} of 3"
             } else {
@@ -44,8 +45,8 @@ pub view ServedCard() {
       if @next is none { "Everyone has had supper!" } else { "Supper is served!" }
     </h2>
     <p class="dish">{words.dish(play.scene.game.seasoning)}</p>
-    <p class="thanks">"“{words.thanks(@order)}”"<cite>{@order.diner}</cite></p>
-    if @next is none { <p class="tally">{words.tally(play.progress)}</p> }
+    <p class="thanks">"“{words.thanks(@order)}”"<cite>{@order.diner()}</cite></p>
+    if @next is none { <p class="tally">{words.evening_tally(play.progress)}</p> }
     <div class="row">
       <button on.click={play.cook_again()}>"Cook it again"</button>
       if @next is some(next) {

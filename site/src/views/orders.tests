@@ -1,6 +1,6 @@
 import test_tabs { BrowserTab, TestColor, becomes_true, css, wait }
 import ../helpers { aim, forecast, jump_to, open_game, status }
-import ../rules/menu { Order }
+import ../rules/menu { Evening }
 
 with test_tabs
 
@@ -156,7 +156,7 @@ test "a jump waits in the air while a dialog is open" {
 }
 
 test "the evening ends with its last supper, even if that's on a street that was skipped" {
-  later = Order.all[1..].map(order => "\"{order.name}\": 1").join(", ")
+  later = Evening.all[1..].map(order => "\"{order.name}\": 1").join(", ")
   tab = open_with_progress(`{"spices": {` + later + `}}`)
   cross_by_bus(tab)
   expect tab.texts(css(".served h2")) == ["Everyone has had supper!"]
@@ -165,7 +165,7 @@ test "the evening ends with its last supper, even if that's on a street that was
 
 test "the last street takes every kind of jump, and ends the evening" {
   set_time_limit(180s)
-  earlier = Order.all[..7].map(order => "\"{order.name}\": 1").join(", ")
+  earlier = Evening.all[..7].map(order => "\"{order.name}\": 1").join(", ")
   tab = open_with_progress(`{"spices": {` + earlier + `, "grand_parade": 3}}`)
   tab.press("s")
   tab.click("Go to Grand Parade")

@@ -1,18 +1,16 @@
 // The street's sign, and the buttons beside it.
 import icons { Icon }
 import ../play
-import ../rules/menu { Order }
 import ../sound
+import ../words
 
 pub view Sign() {
   live order = play.scene.order
 
   <header class="top">
     <div class="sign">
-      <h2>{@order.title}</h2>
-      <p>
-        "Street {@order.number()} of {Order.all.size} · {play.scene.game.seasoning.size} of 3 spices"
-      </p>
+      <h2>{@order.title()}</h2>
+      <p>{words.caption(@order, play.scene.game.seasoning.size)}</p>
     </div>
     <div class="tools">
       <Tool name="See the whole street" aria-pressed={play.shows_all} on.click={play.toggle_view()}>

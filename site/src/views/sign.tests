@@ -2,13 +2,14 @@ import test_tabs { css }
 import ../art/camera { Camera }
 import ../art/point { Point, point_of }
 import ../helpers { canvas, open_street }
+import ../rules/menu { evening_menu }
 
 with test_tabs
 
 test "the sign and its buttons never hide a rider or the plate's hoop" {
   set_time_limit(120s)
-  order = each(Order.all)
-  (street, tab) = (order.street, open_street(order.title))
+  order = each(evening_menu)
+  (street, tab) = (order.street(), open_street(order.title()))
 
   // A rider's leaves reach 55 pixels above the tray, and the hoop 20 above the plate.
   tops =
