@@ -165,6 +165,48 @@ button:hover:enabled { filter: brightness(1.05); }
   font-weight: 400;
 }
 
+/* The list is long, so it scrolls by itself, and its way out stays in sight. */
+.streets {
+  display: grid;
+  grid-template: minmax(0, 1fr) auto / minmax(0, 1fr);
+  gap: 0.4rem;
+  padding: 0.6rem 0.6rem 1rem;
+}
+
+.streets > div {
+  display: grid;
+  gap: 0.7rem;
+  padding: 0.6rem min(0.9rem, 2vw);
+  overflow-y: auto;
+  scroll-padding: 0.6rem;
+}
+
+.streets :is(h2, h3, p) { margin: 0; }
+.streets h3 { margin-top: 0.6rem; font: 700 1.3rem var(--font-heading); }
+.streets footer { margin: 0 0.9rem; }
+
+.night-orders {
+  display: grid;
+  grid-template-columns: repeat(5, minmax(0, 1fr));
+  gap: 0.3rem;
+}
+
+.night-orders button {
+  display: grid;
+  gap: 0;
+  min-width: 0;
+  height: auto;
+  padding: 0.35rem 0;
+  color: var(--cream);
+  background: var(--teal);
+  box-shadow: inset 0 3px 0 rgb(255 255 255 / 0.2);
+}
+
+.night-orders .fed { color: var(--ink); background: var(--gold); box-shadow: var(--gloss); }
+.night-orders [aria-current="true"] { box-shadow: inset 0 0 0 2px var(--cream); }
+.night-orders strong { font: 700 1.05rem var(--font-heading); }
+.night-orders button > span { position: relative; font-size: 0.7rem; font-weight: 400; }
+
 dialog h2:focus { outline: none; }
 
 .help { width: min(44rem, 100% - 1.5rem); }

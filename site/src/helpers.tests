@@ -20,6 +20,14 @@ pub fn open_street(title: Str) -> BrowserTab {
   tab
 }
 
+pub fn open_with_progress(saved: Str) -> BrowserTab {
+  tab = open_game()
+  tab.store(:local, "progress", saved)
+  tab.reload()
+  wait(300ms)
+  tab
+}
+
 pub fn status(tab: BrowserTab) -> Text { tab.texts(css(".dock [role=status]")).join("") }
 pub fn forecast(tab: BrowserTab) -> Text { tab.texts(css("#forecast")).join("") }
 pub fn aim(tab: BrowserTab) -> List<Text> { [tab.value("Reach"), tab.value("Height")] }

@@ -34,6 +34,12 @@ pub fn Order.street(self) -> read Street {
   }
 }
 
+// Browsers have records under these, so they mustn't change.
+pub table Order.key(self) -> Text {
+  :evening(evening) => evening.name
+  :night(number) => "night_{number}"
+}
+
 pub table Order.title(self) -> Text {
   :evening(evening) => evening.title
   :night(number)    => "Night Order {number}"

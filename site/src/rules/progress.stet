@@ -8,21 +8,15 @@ pub type SpiceCount = Int where 0 <= it <= 3
 pub data Progress { spices: Map<Text, SpiceCount> = Map() }
 pub Progress is Json
 
-// Browsers have records under these, so they mustn't change.
-table key_of(order: Order) -> Text {
-  :evening(evening) => evening.name
-  :night(number)    => "night_{number}"
-}
-
 // This is none for an order that hasn't been served.
-pub fn Progress.best(self, order: Order) -> SpiceCount? { @spices.get(key_of(order)) }
+pub fn Progress.best(self, order: Order) -> SpiceCount? { @spices.get(order.key()) }
 
 pub fn Progress.record(edit self, order: Order, spices: SpiceCount) {
   // A plainer supper never replaces a better one, and no other street's record changes.
   claim @best(order) == max(spices, (old self).best(order) else 0)
   claim every other: Order { other == order or @best(other) == (old self).best(other) }
 
-  @spices[key_of(order)] = max(spices, @best(order) else 0)
+  @spices[order.key()] = max(spices, @best(order) else 0)
 }
 
 pub fn Progress.first_waiting(self) -> Order? {

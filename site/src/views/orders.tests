@@ -1,5 +1,5 @@
 import test_tabs { BrowserTab, TestColor, becomes_true, css, wait }
-import ../helpers { aim, forecast, jump_to, open_game, status }
+import ../helpers { aim, forecast, jump_to, open_game, open_street, open_with_progress, status }
 import ../rules/menu { Evening }
 
 with test_tabs
@@ -8,14 +8,6 @@ fn cross_by_bus(tab: BrowserTab) {
   jump_to(tab, "bus")
   jump_to(tab, "plate!")
   wait(1.2s)
-}
-
-fn open_with_progress(saved: Str) -> BrowserTab {
-  tab = open_game()
-  tab.store(:local, "progress", saved)
-  tab.reload()
-  wait(300ms)
-  tab
 }
 
 // A place in the card's picture, which is 180 wide, and the color of what may be there.
@@ -179,4 +171,54 @@ test "the last street takes every kind of jump, and ends the evening" {
   expect tab.texts(css(".tally")) == ["8 of 8 suppers served, with 10 of 24 spices."]
   tab.click("Choose a street")
   expect tab.count(css(".orders .won")) == 10
+}
+
+test "the list shows all hundred night orders under the eight streets, each with its record" {
+  tab = open_with_progress(
+    `{"spices": {"bell_alley": 2, "night_2": 0, "night_3": 3, "night_100": 1}}`
+  )
+  tab.click("Streets")
+  expect tab.texts(css(".tally, .night-tally")) == [
+    "1 of 8 suppers served, with 2 of 24 spices.",
+    "3 of 100 night orders served, with 4 of 300 spices.",
+  ]
+  expect tab.texts(css(".night-orders strong")) == List.filled_by(100, index => "{index + 1}")
+  records = tab.texts(css(".night-orders button > span"))
+  expect records[..3] == ["Still hungry", "Served, 0 of 3", "Served, 3 of 3"]
+  expect records[99] == "Served, 1 of 3" and records.count(words => words == "Still hungry") == 97
+  expect tab.texts(css(".fed strong")) == ["2", "3", "100"]
+  expect tab.bounding_box("Go to Night Order 1").y > tab.bounding_box("Go to Grand Parade").y
+}
+
+test "on the smallest phone, order 100 can be chosen by finger or by keys" {
+  set_time_limit(120s)
+  (width, height) = each((320, 480), (480, 320))
+  tab = open_game(width: width, height: height)
+  tab.tap("Streets")
+  expect not tab.overflows_horizontally(css("html, dialog, dialog div, .night-orders button"))
+  by_finger = each(true, false)
+  if by_finger { tab.scroll_by(css("dialog > div"), 0.0, 9000.0) } else { tab.press("end") }
+  tile = tab.bounding_box("Go to Night Order 100")
+  expect 0.0 <= tile.y and tile.y + tile.height <= F64(height) and tile.x + tile.width <= F64(width)
+  expect min(tile.width, tile.height) >= 40.0 and not tile.overlaps(tab.bounding_box("Close"))
+  if by_finger { tab.tap("Go to Night Order 100") } else { tab.press("enter") }
+  expect tab.texts(css(".sign > *")) == ["Night Order 100", "100 of 100 · 0 of 3 spices"]
+}
+
+test "the list opens at the night order that's being played, and the arrows move through it" {
+  tab = open_street("Night Order 7")
+  tab.press("s")
+  for (key, title) in [
+    ("down", "Night Order 12"),
+    ("right", "Night Order 13"),
+    ("up", "Night Order 8"),
+    ("up", "Night Order 3"),
+    ("up", "Grand Parade"),
+    ("down", "Night Order 1"),
+    ("tab", "Night Order 2"),
+    ("home", "Bus Stop Lane"),
+  ] {
+    tab.press(key)
+    expect tab.is_focused("Go to {title}")
+  }
 }
