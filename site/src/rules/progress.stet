@@ -1,6 +1,7 @@
 // Which suppers have been served. This is what the browser keeps between visits.
 import json { Json }
-import ./menu { Order, evening_menu }
+import ./menu { Evening, Order }
+import ./night/brief { Number, night_orders }
 
 pub type SpiceCount = Int where 0 <= it <= 3
 
@@ -19,17 +20,67 @@ pub fn Progress.record(edit self, order: Order, spices: SpiceCount) {
   @spices[order.key()] = max(spices, @best(order) else 0)
 }
 
+fn Progress.is_waiting(self, order: Order) -> Bool { @best(order) is none }
+
+// The evening's streets come before the night's.
 pub fn Progress.first_waiting(self) -> Order? {
-  evening_menu.first_where(order => @best(order) is none)
+  claim match result {
+    some(:evening(evening)) => @is_waiting(:evening(evening)) and every other: Evening {
+      Int(other) >= Int(evening) or not @is_waiting(:evening(other))
+    }
+    some(:night(number)) => @is_waiting(:night(number))
+      and @has_served_the_evening()
+      and every other: Number { other >= number or not @is_waiting(:night(other)) }
+    none => every other: Order { not @is_waiting(other) }
+  }
+
+  evening = Evening.all.first_where(evening => @is_waiting(:evening(evening)))
+  if evening is some(found) { :evening(found) } else { @waiting_night_after(0) }
 }
 
 // Where to go once `order` has been served.
 pub fn Progress.next_after(self, order: Order) -> Order? {
-  // The evening ends just when everyone has eaten, in whatever order that was.
-  claim (result is none) == (every other in evening_menu { @best(other) is not none })
+  // The game ends just when everyone has eaten, in whatever order that was.
+  claim (result is none) == (every other: Order { @best(other) is not none })
+
+  // The evening leads into the night just when all of it has been served.
+  claim if order is :evening(_) and result is some(next) {
+    (next is :night(_)) == @has_served_the_evening()
+  }
+
+  // Nobody is sent to a night order that's served, or from one to any street that is.
+  claim if result is some(next) and (order is :night(_) or next is :night(_)) { @is_waiting(next) }
+
+  // From a night order, none that's waiting is skipped, going up and round from 100 to 1.
+  claim if order is :night(number) {
+    every other: Number {
+      not @is_waiting(:night(other))
+        or (result is some(:night(next)) and steps_up(number, next) <= steps_up(number, other))
+    }
+  }
 
   waiting = try @first_waiting()
-  if order is :evening(evening) and evening.next() is some(next) { :evening(next) } else { waiting }
+  match order {
+    :night(number) => @waiting_night_after(number) else @waiting_night_after(0) else waiting
+    :evening(evening) if waiting is :evening(_) and evening.next() is some(next) => :evening(next)
+    :evening(_) => waiting
+  }
+}
+
+fn Progress.waiting_night_after(self, number: Size) -> Order? {
+  for later in number + 1..=night_orders {
+    if @is_waiting(:night(later)) { return :night(later) }
+  }
+
+  none
+}
+
+spec fn Progress.has_served_the_evening(self) -> Bool {
+  every evening: Evening { not @is_waiting(:evening(evening)) }
+}
+
+spec fn steps_up(from: Int, to: Int) -> Int {
+  if to > from { to - from } else { to + 100 - from }
 }
 
 pub fn Progress.served_count(self, orders: [Order]) -> Int {

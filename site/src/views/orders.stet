@@ -98,20 +98,31 @@ fn move_focus(order: Order, event: KeyEvent) {
 pub view ServedCard() {
   live order = play.scene.order
   live next = play.progress.next_after(@order)
+  live ends_evening = @order is :evening(_) and @next is some(:night(_))
 
   <section class="served" aria-label="Served">
     <Dish/>
     <h2>
-      if @next is none { "Everyone has had supper!" } else { "Supper is served!" }
+      if @next is none {
+        "Everyone has had supper!"
+      } else if @ends_evening {
+        "The evening is served!"
+      } else {
+        "Supper is served!"
+      }
     </h2>
     <p class="dish">{words.dish(play.scene.game.seasoning)}</p>
     <p class="thanks">"“{words.thanks(@order)}”"<cite>{@order.diner()}</cite></p>
-    if @next is none { <p class="tally">{words.evening_tally(play.progress)}</p> }
+    if @next is none or @ends_evening { <p class="tally">{words.evening_tally(play.progress)}</p> }
+    if @next is none {
+      <p class="night-tally">{words.night_tally(play.progress)}</p>
+    }
     <div class="row">
       <button on.click={play.cook_again()}>"Cook it again"</button>
       if @next is some(next) {
         <button class="onward" autofocus on.click={play.visit(next)}>
-          "Next street"<Icon name={icons.arrow_right}/>
+          if @ends_evening { "Night orders" } else { "Next street" }
+          <Icon name={icons.arrow_right}/>
         </button>
       } else {
         <button class="onward" autofocus on.click={play.open(:streets)}>"Choose a street"</button>

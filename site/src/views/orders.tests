@@ -151,7 +151,7 @@ test "the evening ends with its last supper, even if that's on a street that was
   later = Evening.all[1..].map(order => "\"{order.name}\": 1").join(", ")
   tab = open_with_progress(`{"spices": {` + later + `}}`)
   cross_by_bus(tab)
-  expect tab.texts(css(".served h2")) == ["Everyone has had supper!"]
+  expect tab.texts(css(".served h2")) == ["The evening is served!"]
   expect tab.texts(css(".tally")) == ["8 of 8 suppers served, with 7 of 24 spices."]
 }
 
@@ -167,9 +167,11 @@ test "the last street takes every kind of jump, and ends the evening" {
   }
 
   wait(1.2s)
-  expect tab.is_visible("Everyone has had supper!")
+  expect tab.is_visible("The evening is served!")
   expect tab.texts(css(".tally")) == ["8 of 8 suppers served, with 10 of 24 spices."]
-  tab.click("Choose a street")
+  tab.click("Night orders")
+  expect tab.texts(css(".sign h2")) == ["Night Order 1"]
+  tab.click("Streets")
   expect tab.count(css(".orders .won")) == 10
 }
 

@@ -1,0 +1,51 @@
+import ./menu { whole_menu }
+
+fn served_but_for(waiting: [Order]) -> Progress {
+  var progress = Progress {}
+  for order in whole_menu {
+    if not waiting.has(order) { progress.record(order, 0) }
+  }
+
+  progress
+}
+
+test "after a night order comes the next higher that's waiting, going round, and then the evening" {
+  progress = served_but_for([:evening(:rush_hour), :night(2), :night(60), :night(100)])
+  expect progress.next_after(:night(1)) == :night(2)
+  expect progress.next_after(:night(3)) == :night(60)
+  expect progress.next_after(:night(99)) == :night(100)
+  expect served_but_for([:night(2), :night(60)]).next_after(:night(each(61, 100))) == :night(2)
+  expect served_but_for([:evening(:bell_alley), :evening(:rush_hour)]).next_after(:night(60))
+    == :evening(:bell_alley)
+}
+
+test "the evening goes on street by street, served or not, until it's all served" {
+  progress = served_but_for([:evening(:bakers_hoist), :night(5)])
+  expect progress.next_after(:evening(:bell_alley)) == :evening(:rush_hour)
+  expect progress.next_after(:evening(:grand_parade)) == :evening(:bakers_hoist)
+  expect served_but_for([:night(5), :night(9)]).next_after(:evening(each(Evening.all))) == :night(5)
+}
+
+test "the page opens on the evening before the night, and nothing is next once all are served" {
+  expect served_but_for([:night(1), :evening(:grand_parade)]).first_waiting()
+    == :evening(:grand_parade)
+  expect served_but_for([:night(100), :night(7)]).first_waiting() == :night(7)
+  expect served_but_for([]).first_waiting() is none
+  expect served_but_for([]).next_after(each(whole_menu)) is none
+}
+
+test "what's saved reads back as the best supper on each street" (
+  suppers: List<(Order, SpiceCount)>,
+) {
+  var saved = json.encode(Progress {})
+  for (order, spices) in suppers {
+    var progress = json.decode<Progress>(saved)
+    progress.record(order, spices)
+    saved = json.encode(progress)
+  }
+
+  progress = json.decode<Progress>(saved)
+  for order in whole_menu {
+    expect progress.best(order) == suppers.filter(it => it.0 == order).map(it => it.1).max()
+  }
+}
