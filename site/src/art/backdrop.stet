@@ -1,10 +1,10 @@
 // The tiled scenery behind the game. Each layer is glazed once, and then slid past at its own pace.
 import browser
 import ./camera { Camera }
-import ./enamel { cream, ink }
+import ./enamel { Color, cream, ink }
 import ./mosaic { Mosaic }
 import ./pen { Pen }
-import ./point { Point, scatter }
+import ./point { Point, scatter, scatter_below }
 import ./sky
 import ./town
 import ../rules/menu { Evening, Order }
@@ -22,19 +22,24 @@ pub type Backdrop {
   stars: CanvasPattern,
   layers: List<Layer>,
   pavement: CanvasPattern,
+  moon: CanvasPattern,
 }
 
 pub fn Backdrop.new(order: Order) -> Backdrop {
   (seed, dusk) = match order {
     :evening(evening) => (evening.number(), F64(Int(evening)) / F64(Evening.all.size - 1))
-    :night(number) => (Evening.all.size + number, 1.0)
+    :night(number) => (Evening.all.size + number, sky.deep_night)
   }
 
   var houses = town.shophouses(seed, dusk)
   if order is :evening(:bus_stop_lane) { town.add_title(edit houses) }
-  layers = [layer(sky.sunset(dusk), 0.2), layer(sky.skyline(seed, dusk), 0.55), layer(houses, 1.0)]
+  layers = [
+    layer(if order is :night(_) { sky.midnight(seed) } else { sky.sunset(dusk) }, 0.2),
+    layer(sky.skyline(seed, dusk), 0.55),
+    layer(houses, 1.0),
+  ]
 
-  Backdrop { order, stars: glaze(sky.stars()), layers, pavement: glaze(town.pavement()) }
+  Backdrop { order, stars: glaze(sky.stars()), layers, pavement: glaze(town.pavement()), moon: glaze(sky.moon()) }
 }
 
 pub fn Backdrop.draw(self, pen: Pen, camera: Camera) {
@@ -49,7 +54,21 @@ pub fn Backdrop.draw(self, pen: Pen, camera: Camera) {
   }
 
   lay(pen, camera, @pavement, 1.0, -1.0, camera.bottom())
+  if @order is :night(number) { @draw_moon(pen, camera, number) }
 }
+
+// It's somewhere new for each night order, and always above the skyline.
+fn Backdrop.draw_moon(self, pen: Pen, camera: Camera, number: Int) {
+  tiles = Point(F64(24 + scatter_below(30, number, 6)), -F64(45 + scatter_below(4, number, 7)))
+  scale = tile_size / F64(glazed_size)
+  pen.at(tiles * tile_size + Point(drift(camera, 0.2), 0.0), wide: scale, tall: scale, () => {
+    pen.context.fill_style = @moon
+    pen.context.fill_rect(0, 0, 7 * glazed_size, 7 * glazed_size)
+  })
+}
+
+// A string or a rope has to show against the sky.
+pub fn cord_color(order: Order) -> Color { if order is :night(_) { cream } else { ink } }
 
 // The top left corner of the tile that shows at a point, in whichever layer is nearest there.
 pub fn Backdrop.tile_behind(self, point: Point, camera: Camera) -> Point {

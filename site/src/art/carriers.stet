@@ -1,5 +1,6 @@
 // Draws the traffic: each tray, the passenger under it, and whatever they're riding.
 import math { pi }
+import ./backdrop { cord_color }
 import ./enamel { Color, berry, butter, cream, gold, ink, jade, steel, wood }
 import ./pen { Pen }
 import ./people { Face, Person, draw_legs, leg_length }
@@ -38,7 +39,7 @@ pub fn draw_all(pen: Pen, scene: Scene) {
       pose,
       if scene.game.place == :riding(pose.number) { :delighted } else { :watchful },
     )
-    if pose.carrier == :hoist { draw_ropes(pen, trays[pose.number], pose.ground) }
+    if pose.carrier == :hoist { draw_ropes(pen, trays[pose.number], pose.ground, cord_color(scene.order)) }
   }
 
   // Trays go on top, so that no vehicle ever hides one.
@@ -195,9 +196,9 @@ fn draw_gantry(pen: Pen, middle: F64, beam: F64) {
   pen.tube("M{middle - 82.0} {beam} h164", 5.0, wood)
 }
 
-fn draw_ropes(pen: Pen, hoist: Tray, basket: Point) {
+fn draw_ropes(pen: Pen, hoist: Tray, basket: Point, cord: Color) {
   for x in [basket.x - 55.0, basket.x + 55.0] {
-    pen.line("M{x} {beam_of(hoist)} V{basket.y - 48.0}", 1.6, ink)
+    pen.line("M{x} {beam_of(hoist)} V{basket.y - 48.0}", 1.6, cord)
     pen.disc(x, beam_of(hoist) + 4.0, 7.0, gold)
   }
 }

@@ -1,5 +1,6 @@
 // What hangs over the street: lanterns to avoid, and spices to gather.
-import ./enamel { berry, butter, cream, gold, ink }
+import ./backdrop { cord_color }
+import ./enamel { Color, berry, butter, cream, gold }
 import ./food
 import ./pen { Pen }
 import ./point { Point, in_pixels, point_of }
@@ -7,7 +8,7 @@ import ../rules/street { Lanterns, lantern_size }
 import ../scene { Scene }
 
 pub fn draw(pen: Pen, scene: Scene) {
-  for lanterns in scene.game.street.lanterns { draw_lanterns(pen, lanterns, scene.camera.top()) }
+  for lanterns in scene.game.street.lanterns { draw_lanterns(pen, lanterns, scene.camera.top(), cord_color(scene.order)) }
   for garnish in scene.game.street.garnishes {
     if scene.game.seasoning.has(garnish.spice) { continue }
     pen.at(
@@ -22,9 +23,9 @@ pub fn draw(pen: Pen, scene: Scene) {
   }
 }
 
-fn draw_lanterns(pen: Pen, lanterns: Lanterns, sky: F64) {
+fn draw_lanterns(pen: Pen, lanterns: Lanterns, sky: F64, cord: Color) {
   bottom = point_of(lanterns.bottom)
-  pen.faded(0.5, () => pen.line("M{bottom.x} {bottom.y} V{sky}", 1.2, ink))
+  pen.faded(0.5, () => pen.line("M{bottom.x} {bottom.y} V{sky}", 1.2, cord))
   for place in 0..lanterns.count {
     pen.at(bottom - Point(0.0, (F64(place) + 0.5) * in_pixels(lantern_size)), () => {
       paper = if place % 2 == 0 { berry } else { gold }

@@ -123,7 +123,7 @@ fn is_close(place: Vector, other: Vector, across: Int, up: Int) -> Bool {
 
 test "the trays, the plate, the lanterns and the spices are drawn where a jump meets them" {
   set_time_limit(120s)
-  order = each(evening_menu)
+  order = each(evening_menu + [Order.night(3), :night(51), :night(100)])
   street = order.street()
 
   // The weakest toss keeps its dots out of the way.
@@ -370,4 +370,15 @@ test "the glinting path stands out from a butter-colored house, long after the j
   expect wall.r > wall.g > wall.b + 30 and lightness(wall) > 190
   for edge in visit.colors(edges) { expect lightness(edge) < lightness(wall) - 70 }
   for middle in visit.colors(middles) { expect lightness(middle) > 220 }
+}
+
+test "a night order is under a dark sky, and the evening's last street isn't" {
+  set_time_limit(120s)
+  order = each(Order.evening(:grand_parade), :night(1), :night(100))
+  var visit = Visit(order, Toss {})
+  visit.look()
+
+  // These are a little above the roofs. A star, a cloud or the moon may cover a few.
+  sky = visit.colors(List.filled_by(20, step => pixels(7 + step * 56, 553)))
+  expect (sky.count(color => lightness(color) < 110) >= 15) == (order is :night(_))
 }

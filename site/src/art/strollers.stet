@@ -7,12 +7,12 @@ import ./people { Face, Person, leg_length }
 import ./point { Point, scatter }
 import ../scene { Scene }
 
-const strollers = 26
+const strollers = 33
 const size = 0.46
 
 // They walk round a loop that runs well past both ends of the longest street.
 const loop_start = -800.0
-const loop_length = 4400.0
+const loop_length = 5600.0
 
 pub fn draw(pen: Pen, scene: Scene) {
   for number in 0..strollers {

@@ -37,7 +37,7 @@ pub fn Order.street(self) -> read Street {
 // Browsers have records under these, so they mustn't change.
 pub table Order.key(self) -> Text {
   :evening(evening) => evening.name
-  :night(number) => "night_{number}"
+  :night(number)    => "night_{number}"
 }
 
 pub table Order.title(self) -> Text {

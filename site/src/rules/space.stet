@@ -4,7 +4,7 @@
 pub const ticks_per_second = 60
 pub const pixel = 100
 
-// These limits let the proofs show that no sum overflows. The town is over thirty times the length
+// These limits let the proofs show that no sum overflows. The town is over twenty times the length
 // of any street, and the last tick is over five hundred years into a visit.
 pub const town_limit = 100_000 * pixel
 pub const last_tick = 1_000_000_000_000

@@ -14,7 +14,7 @@ const most_dots = 8192
 pub view StreetCanvas() {
   <canvas
     role="img"
-    aria-label="An evening street in enamel tiles"
+    aria-label="{if play.scene.order is :night(_) { "A night" } else { "An evening" }} street in enamel tiles"
     class.aiming={play.is_in_wok}
     on.pointerdown={if event.button == 0 { play.begin_press(event.id, Point(event.x, event.y)) }}
     on.pointermove={play.move_press(event.id, Point(event.x, event.y))}
