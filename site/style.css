@@ -346,8 +346,8 @@ dialog h2:focus { outline: none; }
   .served { position: fixed; z-index: 1; inset: auto 0 0.5rem; gap: 0.3rem; padding: 1.1rem; }
 }
 
-/* Where there's little sky, the sign shrinks to keep clear of the highest trays. */
-@media (height < 480px), (height < 640px) and (width < 600px) {
+/* Where there's little sky, or its words would wrap, the sign shrinks to keep clear of the highest trays. */
+@media (height < 480px), (height < 640px) and (width < 600px), (width < 360px) {
   .top { inset: 0.4rem 0.4rem auto; gap: 0.3rem; }
   .sign { padding: 0.35rem 0.6rem; }
   .sign h2 { font-size: 0.95rem; line-height: 1.15; }

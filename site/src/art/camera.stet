@@ -10,6 +10,9 @@ const least_height = 700.0
 // The room that's left round anything that has to be on the screen.
 const margin = 55.0
 
+// In the shortest window, the sign covers about this much of the view.
+const sign_share = 0.26
+
 // A view that's taller than this gives a share of the rest to the pavement, and more to the sky.
 const tall_view = 950.0
 const pavement_share = 0.35
@@ -62,7 +65,12 @@ fn height_to_show(altitude: F64) -> F64 {
 // The restaurant takes up the room beyond the plate.
 fn length_of(street: Street) -> F64 { in_pixels(street.plate.x) + 340.0 }
 
+// The view has room for whatever hangs highest, and for the sign above the highest landing.
 fn height_of(street: Street) -> F64 {
-  highest = street.garnishes.map(garnish => garnish.at.y).max() else 0
-  max(least_height, max(in_pixels(highest) + 110.0, in_pixels(street.plate.y) + 200.0))
+  hangings = street.garnishes.map(garnish => garnish.at.y)
+    + street.lanterns.map(lanterns => lanterns.bottom.y)
+  (highest, plate) = (in_pixels(hangings.max() else 0), in_pixels(street.plate.y))
+  rider = in_pixels(street.trays.map(tray => tray.far_end().y).max() else 0) + margin
+  under_sign = height_to_show(max(rider, plate + 20.0) / (1.0 - sign_share))
+  max(max(least_height, under_sign), max(highest + 110.0, plate + 200.0))
 }

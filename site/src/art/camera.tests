@@ -1,5 +1,5 @@
 import ./point { point_of }
-import ../rules/menu { Order, evening_menu, recipe_for }
+import ../rules/menu { Order, evening_menu, recipe_for, whole_menu }
 import ../rules/space { pixels }
 import ../rules/toss { Toss }
 import ../scene { Scene }
@@ -151,7 +151,7 @@ test "a rider sees where gold lands, and the way home" (
 
 test "with the cook's toss, every tray shows all its gold, and the way home from it" {
   set_time_limit(120s)
-  order = each(evening_menu)
+  order = each(whole_menu)
   var viewer = Viewer { scene: Scene(order), screen: each(phone, small_phone) }
   viewer.scene.aim(recipe_for(order).toss)
   for round, time in recipe_for(order).times {
@@ -206,3 +206,14 @@ test "in a window of 1280 by 720, the ride on the train isn't drawn any smaller"
     show_frame(edit scene, screen)
   }
 }
+
+test "no lantern or spice hangs out of sight, above the top of the screen" {
+  street = each(whole_menu).street()
+  top = Camera.on(street, small_phone, Point {}).top()
+  expect street.lanterns.all(lanterns => point_of(lanterns.bottom).y - 52.0 > top)
+  expect street.garnishes.all(garnish => point_of(garnish.at).y - 26.0 > top)
+}
+
+// Only the night orders have trays and lanterns that need more sky than their spices do.
+expect evening_menu.map(order => height_of(order.street()))
+  == [700.0, 807.0, 700.0, 700.0, 700.0, 878.0, 914.0, 862.0]

@@ -10,7 +10,7 @@ const cart_end = 236
 // Any further, and the view of the whole street would be too small to read.
 const furthest_plate = 3600
 
-// Any higher, and the camera would have to draw the street smaller than any of the evening's.
+// The camera makes room for every spice, so none is higher than the evening's are.
 const highest_spice = 800
 
 const sky = 9999
