@@ -122,6 +122,7 @@ button:hover:enabled { filter: brightness(1.05); }
 
 .served h2, dialog h2 { font-size: 1.7rem; }
 .served canvas { width: 9rem; height: auto; }
+.served .row { justify-content: center; }
 .onward { background: var(--gold); }
 
 .thanks {
@@ -344,6 +345,11 @@ dialog h2:focus { outline: none; }
 
   /* The card covers the controls, which have done their job, and leaves the diner in view. */
   .served { position: fixed; z-index: 1; inset: auto 0 0.5rem; gap: 0.3rem; padding: 1.1rem; }
+}
+
+/* With its dish and its tallies, the card may need more height than a short window's street has. */
+@media (height < 640px) {
+  .served { position: fixed; z-index: 1; }
 }
 
 /* Where there's little sky, or its words would wrap, the sign shrinks to keep clear of the highest trays. */
