@@ -26,6 +26,11 @@ pub view Help() {
     <p>
       "Whatever you let go by will come round again. The garlic, chilli and lime are just for glory."
     </p>
+    <p>
+      "After the evening’s eight streets come a hundred night orders, all open from the list of streets. "
+      "On those, finding the toss is the puzzle. The hint in the wok says whether the cook’s is short or long, and low or tall. "
+      "Aim until the warning stays away, or ask the cook. Your best supper on each street is kept."
+    </p>
     <shortcuts.Sheet commands={keys.all_commands}/>
     <footer><button on.click={play.close_panel()}>"Close"</button></footer>
   </dialog.Dialog>
