@@ -162,19 +162,18 @@ fn night_hint(toss: Toss) -> Str {
   claim result.contains("long") == (toss.reach >= 18)
   claim result.contains("low") == (toss.height <= 12)
   claim result.contains("tall") == (toss.height >= 18)
+  claim judges(result, false, false)
 
-  hint_for(toss.reach, toss.height)
-}
-
-// Mind words such as "along", "follow" and "stall", which have a hint inside them.
-table hint_for(reach: Int, height: Int) -> Str {
-  1..=12  | 1..=12  => "The cook keeps it short and low, so as not to wake the neighbors."
-  1..=12  | 13..=17 => "A short toss will do. Let the night traffic do the traveling."
-  1..=12  | _       => "The cook’s toss is short and tall, like steam from a kettle."
-  13..=17 | 1..=12  => "Keep it low, like a cat crossing the street after dark."
-  13..=17 | 13..=17 => "The cook is giving nothing away tonight."
-  13..=17 | _       => "This one needs a tall toss. Aim for the moon."
-  _       | 1..=12  => "The cook skims it long and low, like a stone across the canal."
-  _       | 13..=17 => "It’s a long toss tonight. Put your shoulder into it."
-  _       | _       => "Make it long and tall, and give the night owls something to see."
+  // Mind words such as "along", "follow" and "stall", which have a hint inside them.
+  match (toss.reach, toss.height) {
+    (1..=12, 1..=12) => "The cook keeps it short and low, so as not to wake the neighbors."
+    (1..=12, 13..=17) => "A short toss will do. Let the night traffic do the traveling."
+    (1..=12, _) => "The cook’s toss is short and tall, like steam from a kettle."
+    (13..=17, 1..=12) => "Keep it low, like a cat crossing the street after dark."
+    (13..=17, 13..=17) => "The cook is giving nothing away tonight."
+    (13..=17, _) => "This one needs a tall toss. Aim for the moon."
+    (_, 1..=12) => "The cook skims it long and low, like a stone across the canal."
+    (_, 13..=17) => "It’s a long toss tonight. Put your shoulder into it."
+    else => "Make it long and tall, and give the night owls something to see."
+  }
 }

@@ -39,7 +39,13 @@ pub fn Backdrop.new(order: Order) -> Backdrop {
     layer(houses, 1.0),
   ]
 
-  Backdrop { order, stars: glaze(sky.stars()), layers, pavement: glaze(town.pavement()), moon: glaze(sky.moon()) }
+  Backdrop {
+    order,
+    stars: glaze(sky.stars()),
+    layers,
+    pavement: glaze(town.pavement()),
+    moon: glaze(sky.moon()),
+  }
 }
 
 pub fn Backdrop.draw(self, pen: Pen, camera: Camera) {
@@ -68,7 +74,9 @@ fn Backdrop.draw_moon(self, pen: Pen, camera: Camera, number: Int) {
 }
 
 // A string or a rope has to show against the sky.
-pub fn cord_color(order: Order) -> Color { if order is :night(_) { cream } else { ink } }
+pub fn cord_color(order: Order) -> Color {
+  if order is :night(_) { cream } else { ink }
+}
 
 // The top left corner of the tile that shows at a point, in whichever layer is nearest there.
 pub fn Backdrop.tile_behind(self, point: Point, camera: Camera) -> Point {

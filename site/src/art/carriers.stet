@@ -39,7 +39,9 @@ pub fn draw_all(pen: Pen, scene: Scene) {
       pose,
       if scene.game.place == :riding(pose.number) { :delighted } else { :watchful },
     )
-    if pose.carrier == :hoist { draw_ropes(pen, trays[pose.number], pose.ground, cord_color(scene.order)) }
+    if pose.carrier == :hoist {
+      draw_ropes(pen, trays[pose.number], pose.ground, cord_color(scene.order))
+    }
   }
 
   // Trays go on top, so that no vehicle ever hides one.

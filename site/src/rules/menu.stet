@@ -76,7 +76,16 @@ fn is_served_with_every_spice(order: Order) -> Bool {
   game.place == :on_plate and Spice.all.all(spice => game.seasoning.has(spice))
 }
 
-// The build plays every recipe to work this out.
-const servable = whole_menu.filter(is_served_with_every_spice)
+fn is_served_for_sure(order: Order) -> Bool {
+  is_served_with_every_spice(order) and recipe_for(order).has_no_fluke(order.street())
+}
 
-pub proof fn every_street_can_be_crossed(order: Order) { claim servable.has(order) }
+// The build plays every recipe to work these out.
+const servable = Evening.all.filter(evening => is_served_with_every_spice(:evening(evening)))
+const is_sure_at_night = night_menu.map(is_served_for_sure)
+
+pub proof fn every_street_can_be_crossed(evening: Evening) { claim servable.has(evening) }
+
+pub proof fn every_night_order_can_be_crossed_with_no_fluke(number: Number) {
+  claim is_sure_at_night[number - 1]
+}

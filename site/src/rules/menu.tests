@@ -35,3 +35,15 @@ test "every tray stays above the height at which a jump has fallen" {
 
 expect Evening.bus_stop_lane.next() == Evening.bakers_hoist
 expect Evening.grand_parade.next() is none
+
+test "a recipe that only just makes a jump still gets across, but has a fluke" {
+  order = each(Order.night(1), :night(100))
+  var late = recipe_for(order)
+  last = late.times.size - 1
+  while late.play(order.street()).place == :on_plate { late.times[last] += 1 }
+  for ticks_to_spare in 0..=4 {
+    late.times[last] -= 1
+    expect late.play(order.street()).place == :on_plate
+    expect late.has_no_fluke(order.street()) == (ticks_to_spare == 4)
+  }
+}

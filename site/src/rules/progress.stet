@@ -17,6 +17,9 @@ pub fn Progress.record(edit self, order: Order, spices: SpiceCount) {
   claim @best(order) == max(spices, (old self).best(order) else 0)
   claim every other: Order { other == order or @best(other) == (old self).best(other) }
 
+  // Nothing that was saved is lost or lowered, even under a name that this build doesn't know.
+  claim every key, before in old @spices { @spices.get(key) is some(after) and after >= before }
+
   @spices[order.key()] = max(spices, @best(order) else 0)
 }
 
