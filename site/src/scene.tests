@@ -1,4 +1,5 @@
 import ./rules/flight { Ending }
+import ./rules/helpers { likely_toss }
 import ./rules/menu { Evening, recipe_for, whole_menu }
 import ./rules/toss { Notch }
 import ./rules/traffic { cycle }
@@ -178,7 +179,8 @@ test "the cook's toss is never called hopeless, even just after one that was" {
 
 test "whoever goes only on gold is served" (order: Order, toss: Toss, dawdles: [u8; 9]) {
   set_time_limit(120s)
-  var scene = aimed(order, toss.reach, toss.height)
+  Toss { reach, height } = likely_toss(order, toss)
+  var scene = aimed(order, reach, height)
   for ticks in dawdles {
     scene.advance(F64(ticks) / 60.0)
     deadline = scene.game.time + cycle

@@ -1,4 +1,5 @@
 import ./point { point_of }
+import ../rules/helpers { likely_toss }
 import ../rules/menu { Order, evening_menu, recipe_for, whole_menu }
 import ../rules/space { pixels }
 import ../rules/toss { Toss }
@@ -23,9 +24,10 @@ test "the whole street can be seen at once" {
   expect (view.left(), view.width()) == (0.0, 2000.0)
 }
 
-// The canvas's size in windows of 390 by 800, and 320 by 480.
+// The canvas's size in windows of 390 by 800, 320 by 480, and 480 by 320.
 const phone = Point(390.0, 570.0)
 const small_phone = Point(320.0, 250.0)
+const phone_on_its_side = Point(480.0, 208.0)
 
 const frame_rate = 64
 
@@ -132,7 +134,7 @@ test "a rider sees where gold lands, and the way home" (
 ) {
   set_time_limit(120s)
   var viewer = Viewer { scene: Scene(order), screen: Point(F64(width), F64(height)) }
-  viewer.scene.aim(toss)
+  viewer.scene.aim(likely_toss(order, toss))
   for (dawdle, exit) in exits {
     // Every other jump is gold if it can be, so that the far end of the street is reached too.
     viewer.watch_until(scene => scene.prospect() == :golden and scene.ticks_in_place() > 60.0)
@@ -152,7 +154,7 @@ test "a rider sees where gold lands, and the way home" (
 test "with the cook's toss, every tray shows all its gold, and the way home from it" {
   set_time_limit(120s)
   order = each(whole_menu)
-  var viewer = Viewer { scene: Scene(order), screen: each(phone, small_phone) }
+  var viewer = Viewer { scene: Scene(order), screen: each(phone, small_phone, phone_on_its_side) }
   viewer.scene.aim(recipe_for(order).toss)
   for round, time in recipe_for(order).times {
     while viewer.scene.game.time < time + round * 960 { viewer.watch_frame() }
@@ -174,7 +176,7 @@ test "a ride is drawn at one size, which is only smaller than usual if its gold 
   set_time_limit(120s)
   var viewer = Viewer { scene: Scene(order), screen: Point(F64(width), F64(height)) }
   usual = Camera.on(order.street(), viewer.screen, Point {}).width()
-  viewer.scene.aim(toss)
+  viewer.scene.aim(likely_toss(order, toss))
   loop {
     viewer.watch_until(scene => scene.prospect() == :golden)
     viewer.watch_jump()

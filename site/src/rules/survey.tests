@@ -1,5 +1,6 @@
 import ./flight { Arc, follow }
 import ./game { Game }
+import ./helpers { likely_toss }
 import ./menu { Evening, Order, evening_menu, recipe_for }
 import ./space { pixels }
 import ./traffic { Tray }
@@ -136,8 +137,9 @@ fn Model.is_gold(self, hop: Hop, run: Int) -> Bool {
   }
 }
 
-test "the survey agrees with a model that tries every tick" (order: Order, toss: Toss) {
+test "the survey agrees with a model that tries every tick" (order: Order, drawn: Toss) {
   set_time_limit(120s)
+  toss = likely_toss(order, drawn)
   (survey, model) = (survey_of(order.street(), toss), Model(order.street(), toss))
   for start in starts_of(order.street()) {
     expect survey.is_dead_end(start) == (model.fewest_jumps(start) is none)
@@ -190,8 +192,9 @@ fn is_sure_of_supper(choices: [Hop], start: Start, jumps: Int) -> Bool {
   })
 }
 
-test "jumps that lead onward reach the plate, except from a dead end" (order: Order, toss: Toss) {
+test "jumps that lead onward reach the plate, except from a dead end" (order: Order, drawn: Toss) {
   set_time_limit(120s)
+  toss = likely_toss(order, drawn)
   (starts, survey) = (starts_of(order.street()), survey_of(order.street(), toss))
   choices =
     Model(order.street(), toss).runs.keys().filter(hop => survey.leads_onward(hop.from, hop.to))
