@@ -51,6 +51,11 @@ pub fn Progress.next_after(self, order: Order) -> Order? {
     (next is :night(_)) == @has_served_the_evening()
   }
 
+  // Going from the evening to the night, or back, is to the first that's waiting there.
+  claim if result is some(next) and (next is :night(_)) != (order is :night(_)) {
+    result == @first_waiting()
+  }
+
   // Nobody is sent to a night order that's served, or from one to any street that is.
   claim if result is some(next) and (order is :night(_) or next is :night(_)) { @is_waiting(next) }
 
