@@ -1,6 +1,6 @@
 // Which suppers have been served. This is what the browser keeps between visits.
 import json { Json }
-import ./menu { Evening, Order }
+import ./menu { Evening, Order, whole_menu }
 import ./night/brief { Number, night_orders }
 
 pub type SpiceCount = Int where 0 <= it <= 3
@@ -21,6 +21,13 @@ pub fn Progress.record(edit self, order: Order, spices: SpiceCount) {
   claim every key, before in old @spices { @spices.get(key) is some(after) and after >= before }
 
   @spices[order.key()] = max(spices, @best(order) else 0)
+}
+
+// Takes in another browser's suppers, as if each had just been served here.
+pub fn Progress.merge(edit self, carried: Progress) {
+  for order in whole_menu {
+    if carried.best(order) is some(spices) { @record(order, spices) }
+  }
 }
 
 fn Progress.is_waiting(self, order: Order) -> Bool { @best(order) is none }
