@@ -166,15 +166,15 @@ button:hover:enabled { filter: brightness(1.05); }
   font-weight: 400;
 }
 
-/* The list is long, so it scrolls by itself, and its way out stays in sight. */
-.streets {
+/* The list is long, so it scrolls by itself, and its way out stays in sight. So does the panel over it. */
+.streets, .carry {
   display: grid;
   grid-template: minmax(0, 1fr) auto / minmax(0, 1fr);
   gap: 0.4rem;
   padding: 0.6rem 0.6rem 1rem;
 }
 
-.streets > div {
+:is(.streets, .carry) > div {
   display: grid;
   gap: 0.7rem;
   padding: 0.6rem min(0.9rem, 2vw);
@@ -182,9 +182,9 @@ button:hover:enabled { filter: brightness(1.05); }
   scroll-padding: 0.6rem;
 }
 
-.streets :is(h2, h3, p) { margin: 0; }
+:is(.streets, .carry) :is(h2, h3, p) { margin: 0; }
 .streets h3 { margin-top: 0.6rem; font: 700 1.3rem var(--font-heading); }
-.streets footer { margin: 0 0.9rem; }
+:is(.streets, .carry) footer { margin: 0 min(0.9rem, 2vw); }
 
 .night-orders {
   display: grid;
@@ -207,6 +207,32 @@ button:hover:enabled { filter: brightness(1.05); }
 .night-orders [aria-current="true"] { box-shadow: inset 0 0 0 2px var(--cream); }
 .night-orders strong { font: 700 1.05rem var(--font-heading); }
 .night-orders button > span { position: relative; font-size: 0.7rem; font-weight: 400; }
+
+.carry h2 { font-size: 1.3rem; }
+
+.own-code {
+  display: grid;
+  grid-template-columns: minmax(0, 1fr) auto;
+  gap: 0.3rem 0.5rem;
+  align-items: end;
+}
+
+.carry :is(textarea, input) {
+  border: var(--rim);
+  font-family: ui-monospace, monospace;
+  font-variant-ligatures: none;
+}
+
+.carry textarea {
+  grid-column: 1 / -1;
+  min-height: 0;
+  line-height: 1.15;
+  word-break: break-all;
+  resize: none;
+}
+
+.carry footer { flex-wrap: nowrap; align-items: center; padding: 0; }
+.carry footer p { flex: 1; font-weight: 600; line-height: 1.15; }
 
 dialog h2:focus { outline: none; }
 

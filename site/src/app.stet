@@ -3,11 +3,14 @@ import widgets/tooltips
 import ./keys
 import ./play
 import ./sound
+import ./views/carry { BrowserCopier, Copier }
 import ./views/dock { Dock }
 import ./views/help { Help }
 import ./views/orders { ServedCard, StreetList }
 import ./views/sign { Sign }
 import ./views/street { StreetCanvas }
+
+with Copier = BrowserCopier {}
 
 view Page() {
   var listener = shortcuts.Listener()

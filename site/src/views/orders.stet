@@ -8,11 +8,14 @@ import ../play
 import ../rules/menu { Evening, Order, evening_menu, whole_menu }
 import ../rules/night/brief { Number, night_orders }
 import ../words
+import ./carry { CarryPanel }
 
 // style.css has as many.
 const night_columns = 5
 
 pub view StreetList() {
+  var is_carrying = false
+
   <dialog.Dialog class="streets" aria-label="Tonight’s orders" on.close={play.close_panel()}>
     <div>
       <h2>"Tonight’s orders"</h2>
@@ -26,8 +29,12 @@ pub view StreetList() {
         for number in 1..=night_orders { <NightTile number={number}/> }
       </div>
     </div>
-    <footer><button on.click={play.close_panel()}>"Close"</button></footer>
+    <footer>
+      <button on.click={@is_carrying = true}>"Carry my suppers"</button>
+      <button on.click={play.close_panel()}>"Close"</button>
+    </footer>
   </dialog.Dialog>
+  if @is_carrying { <CarryPanel on.close={@is_carrying = false}/> }
 }
 
 view EveningTile(evening: Evening) {
