@@ -210,7 +210,7 @@ button:hover:enabled { filter: brightness(1.05); }
 
 .carry h2 { font-size: 1.3rem; }
 
-.own-code {
+.own-code, .carry form {
   display: grid;
   grid-template-columns: minmax(0, 1fr) auto;
   gap: 0.3rem 0.5rem;

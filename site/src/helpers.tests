@@ -4,8 +4,8 @@ import test_tabs { BrowserTab, becomes_true, css, open_blank_tab, role, wait }
 pub fn canvas() -> Text { css(".stage > canvas") }
 
 // Ten frames a second is the least at which the street keeps its full speed.
-pub fn open_game(width: Int = 800, height: Int = 560) -> BrowserTab {
-  tab = open_blank_tab()
+pub fn open_game(width: Int = 800, height: Int = 560, browser: Str = "tab") -> BrowserTab {
+  tab = open_blank_tab(browser: browser)
   tab.resize(width, height)
   tab.set_frame_rate(10)
   tab.visit("/")

@@ -48,6 +48,8 @@ fn record_supper() {
   @saved.change(it => it.record(order, spices))
 }
 
+pub fn load(carried: Progress) { @saved.change(it => it.merge(carried)) }
+
 pub fn visit(order: Order) {
   @scene = Scene(order)
   @panel = none

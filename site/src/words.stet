@@ -1,6 +1,6 @@
 // What the page says to the player.
 import ./rules/game { Game }
-import ./rules/menu { Evening, Order, evening_menu, night_menu, recipe_for }
+import ./rules/menu { Evening, Order, evening_menu, night_menu, recipe_for, whole_menu }
 import ./rules/night/owls { owl_for }
 import ./rules/progress { Progress }
 import ./rules/street { Spice }
@@ -104,6 +104,10 @@ pub fn night_tally(progress: Progress) -> Text { tally(progress, night_menu, "ni
 fn tally(progress: Progress, orders: [Order], noun: Str) -> Text {
   (served, spices) = (progress.served_count(orders), progress.spice_count(orders))
   "{served} of {orders.size} {noun} served, with {spices} of {orders.size * Spice.all.size} spices."
+}
+
+pub fn loaded(carried: Progress) -> Text {
+  "Loaded {carried.served_count(whole_menu).with_noun("supper", "suppers")}."
 }
 
 pub table thanks(order: Order) -> Str {

@@ -2,6 +2,7 @@
 import widgets/dialog
 import ../play
 import ../rules/supper_code
+import ../words
 
 // The clipboard is behind a port, so that a test can have it refuse.
 pub port Copier {
@@ -18,6 +19,7 @@ pub BrowserCopier is Copier {
 
 pub view CarryPanel(on.close) {
   live code = supper_code.write(play.progress)
+  var typed = ""
   var message = ""
 
   action copy_code() {
@@ -30,6 +32,15 @@ pub view CarryPanel(on.close) {
     }
   }
 
+  fn load() {
+    if supper_code.parse(@typed) is some(carried) {
+      play.load(carried)
+      @message = words.loaded(carried)
+    } else {
+      @message = "That isn’t a supper code."
+    }
+  }
+
   <dialog.Dialog class="carry" aria-label="Carry my suppers" on.close={on.close()}>
     <div>
       <h2 tabindex="-1" autofocus>"Carry my suppers"</h2>
@@ -39,6 +50,21 @@ pub view CarryPanel(on.close) {
         // Unlike a paragraph, a field can be selected by keys.
         <textarea id="own-code" readonly rows="6" value={@code}></textarea>
       </div>
+      <form on.submit={load()}>
+        <label>
+          "Code from another browser"
+          <input
+            autocomplete="off"
+            autocapitalize="off"
+            autocorrect="off"
+            spellcheck="false"
+            enterkeyhint="go"
+            value={edit @typed}
+          />
+        </label>
+        <button>"Load"</button>
+        <small>"Each street keeps its best supper."</small>
+      </form>
     </div>
     <footer>
       <p role="status">{@message}</p>

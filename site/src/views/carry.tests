@@ -1,5 +1,5 @@
 import test_tabs { BrowserTab, css, role, wait }
-import ../helpers { aim, open_game, open_with_progress, status }
+import ../helpers { aim, forecast, jump_to, open_game, open_with_progress, status }
 
 with test_tabs
 
@@ -10,6 +10,13 @@ const four_suppers =
 
 const four_suppers_code = "supper3x0xxxxx2" + "x".repeat(98) + "1"
 
+const four_suppers_tallies: List<Text> = [
+  "2 of 8 suppers served, with 3 of 24 spices.",
+  "2 of 100 night orders served, with 3 of 300 spices.",
+]
+
+const box = "Code from another browser"
+
 fn carry_button() -> Text { role(:button, "Carry my suppers") }
 fn code(tab: BrowserTab) -> Text { tab.value(css("#own-code")) }
 fn message(tab: BrowserTab) -> Text { tab.texts(css(".carry [role=status]")).join("") }
@@ -17,6 +24,22 @@ fn message(tab: BrowserTab) -> Text { tab.texts(css(".carry [role=status]")).joi
 fn open_panel(tab: BrowserTab) {
   tab.click("Streets")
   tab.click(carry_button())
+}
+
+fn sign(tab: BrowserTab) -> Text { tab.texts(css(".sign h2")).join("") }
+
+fn load(tab: BrowserTab, text: Str) {
+  tab.type(box, "")
+  tab.paste(box, text)
+  tab.click("Load")
+}
+
+// Goes from the panel to the list, and then back to the street.
+fn tallies_on_leaving(tab: BrowserTab) -> List<Text> {
+  tab.click("Back")
+  lines = tab.texts(css(".streets :is(.tally, .night-tally)"))
+  tab.click("Close")
+  lines
 }
 
 test "a new browser's code is all hungry, and Copy puts just that on the clipboard" {
@@ -52,6 +75,7 @@ test "the code has the saved records, and follows a supper that another tab serv
 }
 
 test "a jump waits behind the panel, which closes to the list" {
+  set_time_limit(120s)
   tab = open_game()
   tab.press("space")
   open_panel(tab)
@@ -63,13 +87,136 @@ test "a jump waits behind the panel, which closes to the list" {
 }
 
 test "none of the game's keys works in the panel, wherever the focus is" {
+  set_time_limit(120s)
   tab = open_game()
   open_panel(tab)
-  tab.click(css(each(".carry h2", ".carry footer", "#own-code")))
+  tab.click(css(each(".carry h2", ".carry footer", "#own-code", ".carry input")))
   for key in ["space", "up", "left", "c", "r", "z", "s", "m", "?"] { tab.press(key) }
   expect code(tab) == hungry_code
   tab.click("Back")
   tab.click("Close")
   expect aim(tab) == ["15", "15"] and tab.is_visible("Toss")
   expect tab.count(css(".tools [aria-pressed=true]")) == 0
+}
+
+test "a code that's loaded in a new browser gives the same list, tallies and code, and they last" {
+  laptop = open_with_progress(four_suppers)
+  laptop.click("Streets")
+  list = laptop.texts(css(".streets > div"))
+  laptop.click(carry_button())
+  laptop.click("Copy")
+
+  phone = open_game(browser: "phone")
+  open_panel(phone)
+  expect code(phone) == hungry_code
+  load(phone, laptop.copied() else "")
+  expect message(phone) == "Loaded 4 suppers." and code(phone) == four_suppers_code
+  phone.click("Back")
+  expect phone.texts(css(".streets > div")) == list
+  phone.click(carry_button())
+  expect tallies_on_leaving(phone) == four_suppers_tallies and sign(phone) == "Bus Stop Lane"
+
+  phone.reload()
+  open_panel(phone)
+  expect tallies_on_leaving(phone) == four_suppers_tallies and sign(phone) == "Baker’s Hoist"
+}
+
+test "Enter loads a code that has picked up capitals, spaces and a line break" {
+  tab = open_with_progress(`{"spices": {"bus_stop_lane": 1}}`)
+  open_panel(tab)
+  var mangled = ""
+  for at, character in four_suppers_code.upper_ascii().char_list() {
+    mangled.push_char(character)
+    if at % 10 == 9 { mangled.add(" ") }
+    if at == 56 { mangled.add("\n") }
+  }
+
+  tab.paste(box, mangled)
+  tab.press_in(box, "enter")
+  expect message(tab) == "Loaded 4 suppers." and code(tab) == four_suppers_code
+  expect tallies_on_leaving(tab) == four_suppers_tallies
+}
+
+test "text that isn't a code is refused, and changes no record" {
+  set_time_limit(120s)
+  tab = open_with_progress(four_suppers)
+  open_panel(tab)
+  marks = "3".repeat(107)
+  load(tab, each("", "supper{marks}", "supper{marks}33", "supper{marks}4", "{marks}3"))
+  expect message(tab) == "That isn’t a supper code." and code(tab) == four_suppers_code
+  expect tab.stored(:local, "progress") == four_suppers
+}
+
+test "an older code loses and lowers no supper, though all of its own are counted" {
+  tab = open_with_progress(four_suppers)
+  open_panel(tab)
+  load(tab, hungry_code)
+  expect message(tab) == "Loaded 0 suppers." and code(tab) == four_suppers_code
+  load(tab, "supper12xxxxxx2" + "x".repeat(98) + "0")
+  expect message(tab) == "Loaded 4 suppers."
+  tab.reload()
+  open_panel(tab)
+  expect code(tab) == "supper320xxxxx2" + "x".repeat(98) + "1"
+}
+
+test "a supper that another tab serves just before a load is kept as well" {
+  tab = open_game()
+  open_panel(tab)
+  tab.store(
+    :local,
+    "progress",
+    `{"spices": {"bakers_hoist": 1, "bell_alley": 2}}`,
+    is_heard: each(true, false),
+  )
+  load(tab, four_suppers_code)
+  expect message(tab) == "Loaded 4 suppers."
+  expect code(tab) == "supper312xxxxx2" + "x".repeat(98) + "1"
+}
+
+test "a browser that won't save still takes a code, and gives it back" {
+  tab = open_game()
+  tab.set_storage_full(true)
+  open_panel(tab)
+  load(tab, four_suppers_code)
+  load(tab, "supperx1" + "x".repeat(106))
+  expect code(tab) == four_suppers_code.replace("3x0", "310")
+}
+
+test "loading leaves a rider where they are, and the card then knows that everyone has eaten" {
+  set_time_limit(120s)
+  tab = open_game()
+  tab.click("Ask the cook")
+  jump_to(tab, "bus")
+  open_panel(tab)
+  load(tab, "supper" + "3".repeat(108))
+  expect message(tab) == "Loaded 108 suppers."
+  expect tallies_on_leaving(tab) == [
+    "8 of 8 suppers served, with 24 of 24 spices.",
+    "100 of 100 night orders served, with 300 of 300 spices.",
+  ]
+  expect sign(tab) == "Bus Stop Lane" and status(tab).starts_with("A bus stretches")
+  expect aim(tab) == ["16", "22"]
+  jump_to(tab, "plate!")
+  wait(1.2s)
+  expect tab.texts(css(".served h2")) == ["Everyone has had supper!"]
+}
+
+test "a card that's already showing follows a load, and Space still leads on from it" {
+  set_time_limit(120s)
+  (served, heading, onward, lands_on) = each(
+    (9, "The evening is served!", "Night orders", "Night Order 2"),
+    (108, "Everyone has had supper!", "Choose a street", "Tonight’s orders"),
+  )
+  tab = open_game()
+  jump_to(tab, "bus")
+  jump_to(tab, "plate!")
+  wait(1.2s)
+  tab.press("s")
+  tab.click(carry_button())
+  load(tab, "supper" + "0".repeat(served) + "x".repeat(108 - served))
+  tab.press("escape")
+  tab.press("escape")
+  expect tab.texts(css(".served h2")) == [heading] and tab.is_focused(onward)
+  tab.press("space")
+  expect tab.is_visible(role(:heading, lands_on))
 }

@@ -126,14 +126,19 @@ pub view ServedCard() {
     }
     <div class="row">
       <button on.click={play.cook_again()}>"Cook it again"</button>
-      if @next is some(next) {
-        <button class="onward" autofocus on.click={play.visit(next)}>
+      // This stays one button, so that it keeps the focus if a code changes what's next.
+      <button
+        class="onward"
+        autofocus
+        on.click={if @next is some(next) { play.visit(next) } else { play.open(:streets) }}
+      >
+        if @next is none {
+          "Choose a street"
+        } else {
           if @ends_evening { "Night orders" } else { "Next street" }
           <Icon name={icons.arrow_right}/>
-        </button>
-      } else {
-        <button class="onward" autofocus on.click={play.open(:streets)}>"Choose a street"</button>
-      }
+        }
+      </button>
     </div>
   </section>
 }
