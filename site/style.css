@@ -184,7 +184,8 @@ button:hover:enabled { filter: brightness(1.05); }
 
 :is(.streets, .carry) :is(h2, h3, p) { margin: 0; }
 .streets h3 { margin-top: 0.6rem; font: 700 1.3rem var(--font-heading); }
-:is(.streets, .carry) footer { margin: 0 min(0.9rem, 2vw); }
+:is(.streets, .carry) footer { flex-wrap: nowrap; align-items: center; margin: 0 min(0.9rem, 2vw); }
+.streets footer button { padding-inline: min(0.75rem, 2.5vw); }
 
 .night-orders {
   display: grid;
@@ -208,14 +209,19 @@ button:hover:enabled { filter: brightness(1.05); }
 .night-orders strong { font: 700 1.05rem var(--font-heading); }
 .night-orders button > span { position: relative; font-size: 0.7rem; font-weight: 400; }
 
-.carry h2 { font-size: 1.3rem; }
+.carry h2 { grid-column: 1 / -1; font-size: 1.3rem; }
 
 .own-code, .carry form {
   display: grid;
   grid-template-columns: minmax(0, 1fr) auto;
   gap: 0.3rem 0.5rem;
-  align-items: end;
+  align-content: start;
+  align-items: center;
+  font-size: 0.875rem;
 }
+
+.carry form > label, .carry textarea { grid-column: 1 / -1; }
+.carry :is(label, small, textarea, p) { line-height: 1.15; }
 
 .carry :is(textarea, input) {
   border: var(--rim);
@@ -223,16 +229,16 @@ button:hover:enabled { filter: brightness(1.05); }
   font-variant-ligatures: none;
 }
 
-.carry textarea {
-  grid-column: 1 / -1;
-  min-height: 0;
-  line-height: 1.15;
-  word-break: break-all;
-  resize: none;
-}
+.carry input { font-size: 1rem; }
+.carry textarea { min-height: 0; font-size: inherit; word-break: break-all; resize: none; }
+.carry footer { padding: 0; }
+.carry footer p { flex: 1; font-weight: 600; }
 
-.carry footer { flex-wrap: nowrap; align-items: center; padding: 0; }
-.carry footer p { flex: 1; font-weight: 600; line-height: 1.15; }
+/* On a phone that's on its side, the box goes beside the code, or nobody would know to scroll to it. */
+@media (height < 480px) and (width >= 480px) {
+  .carry { width: min(44rem, 100% - 1rem); max-width: none; max-height: calc(100dvh - 1rem); }
+  .carry > div { grid-template-columns: 1fr 1fr; row-gap: 0.3rem; }
+}
 
 dialog h2:focus { outline: none; }
 

@@ -62,8 +62,8 @@ pub view CarryPanel(on.close) {
             value={edit @typed}
           />
         </label>
-        <button>"Load"</button>
         <small>"Each street keeps its best supper."</small>
+        <button>"Load"</button>
       </form>
     </div>
     <footer>

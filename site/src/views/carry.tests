@@ -1,5 +1,5 @@
-import test_tabs { BrowserTab, css, role, wait }
-import ../helpers { aim, forecast, jump_to, open_game, open_with_progress, status }
+import test_tabs { BrowserTab, css, open_blank_tab, role, wait }
+import ../helpers { aim, jump_to, open_game, open_with_progress, status }
 
 with test_tabs
 
@@ -219,4 +219,66 @@ test "a card that's already showing follows a load, and Space still leads on fro
   expect tab.texts(css(".served h2")) == [heading] and tab.is_focused(onward)
   tab.press("space")
   expect tab.is_visible(role(:heading, lands_on))
+}
+
+// A touch screen gets bigger words and buttons.
+fn open_phone(width: Int, height: Int, has_touch: Bool) -> BrowserTab {
+  tab = open_blank_tab()
+  if has_touch { tab.add_touch_screen() }
+  tab.resize(width, height)
+  tab.set_frame_rate(10)
+  tab.visit("/")
+  tab
+}
+
+fn expect_panel_to_fit(tab: BrowserTab, width: Int, height: Int) {
+  panel = tab.bounding_box(css(".carry"))
+  expect 0.0 <= panel.x and panel.x + panel.width <= F64(width)
+  expect 0.0 <= panel.y and panel.y + panel.height <= F64(height)
+  expect not tab.overflows_horizontally(
+    css("html, dialog, .carry :is(div, form, footer, textarea)")
+  )
+
+  // Nothing has scrolled out of the panel's body.
+  body = tab.bounding_box(css(".carry > div"))
+  for part in tab.bounding_boxes(css(".carry > div *")) {
+    expect body.y <= part.y and part.y + part.height <= body.y + body.height
+  }
+
+  controls = tab.bounding_boxes(css(".carry :is(button, input, textarea, p)"))
+  for control in controls { expect controls.count(other => other.overlaps(control)) <= 1 }
+}
+
+test "on the smallest phone, the whole panel shows, and a code can be typed into it key by key" {
+  set_time_limit(120s)
+  (width, height) = each((320, 480), (480, 320))
+  tab = open_phone(width, height, each(true, false))
+  tab.tap("Streets")
+  (carry, close) = (tab.bounding_box(carry_button()), tab.bounding_box("Close"))
+  expect carry.y == close.y and carry.x >= tab.bounding_box(css(".streets footer")).x
+  tab.tap(carry_button())
+  tab.tap("Copy")
+  expect message(tab) == "Copied."
+  tab.tap("Load")
+  expect_panel_to_fit(tab, width, height)
+
+  tab.type(box, "supper 0" + "x".repeat(107))
+  tab.tap("Load")
+  expect message(tab) == "Loaded 1 supper."
+  expect_panel_to_fit(tab, width, height)
+  expect tallies_on_leaving(tab)[0] == "1 of 8 suppers served, with 0 of 24 spices."
+  expect tab.is_visible("Toss") and aim(tab) == ["15", "15"]
+}
+
+test "suppers can be carried by keys alone" {
+  tab = open_game()
+  for key in ["s", "end", "tab", "enter", "tab", "space"] { tab.press(key) }
+  expect tab.copied() == hungry_code
+  for key in ["tab", "tab"] { tab.press(key) }
+  expect tab.is_focused(box)
+  tab.paste(box, four_suppers_code)
+  for key in ["tab", "space"] { tab.press(key) }
+  expect message(tab) == "Loaded 4 suppers."
+  for key in ["tab", "enter", "tab", "enter"] { tab.press(key) }
+  expect tab.count(css("dialog")) == 0 and tab.is_visible("Toss")
 }
