@@ -250,6 +250,7 @@ test "the help opens by key, and keys don't reach the street behind it" {
   tab.press("?")
   expect tab.is_visible("Aim higher") and tab.has_text(css(".help"), "no sure way across")
   expect tab.has_text(css(".help"), "a hundred night orders")
+  expect tab.has_text(css(".help"), "Carry my suppers")
   tab.press("up")
   tab.press("space")
   tab.click("Close")

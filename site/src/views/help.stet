@@ -31,6 +31,10 @@ pub view Help() {
       "On those, finding the toss is the puzzle. The hint in the wok says whether the cook’s is short or long, and low or tall. "
       "Aim until the warning stays away, or ask the cook. Your best supper on each street is kept."
     </p>
+    <p>
+      "To play on in another browser, choose “Carry my suppers” in the list of streets. "
+      "Copy the code, send it to yourself, and load it there. Loading never takes a supper away."
+    </p>
     <shortcuts.Sheet commands={keys.all_commands}/>
     <footer><button on.click={play.close_panel()}>"Close"</button></footer>
   </dialog.Dialog>
