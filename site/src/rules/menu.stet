@@ -27,6 +27,20 @@ pub const evening_menu = Evening.all.map(evening => Order.evening(evening))
 pub const night_menu = List.filled_by(night_orders, index => Order.night(index + 1))
 pub const whole_menu = evening_menu + night_menu
 
+// Where an order is on the whole menu, and so in a supper code.
+pub spec fn place_of(order: Order) -> Int {
+  match order {
+    :evening(evening) => Int(evening)
+    :night(number) => 7 + number
+  }
+}
+
+pub proof fn menu_is_in_order() {
+  claim whole_menu.size == 108
+  claim every place in 0..108 { place_of(whole_menu[place]) == place }
+  claim every order: Order { whole_menu[place_of(order)] == order }
+}
+
 pub fn Order.street(self) -> read Street {
   match self {
     :evening(evening) => evening.street

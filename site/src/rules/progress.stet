@@ -1,6 +1,6 @@
 // Which suppers have been served. This is what the browser keeps between visits.
 import json { Json }
-import ./menu { Evening, Order, whole_menu }
+import ./menu { Evening, Order, menu_is_in_order, place_of, whole_menu }
 import ./night/brief { Number, night_orders }
 
 pub type SpiceCount = Int where 0 <= it <= 3
@@ -25,8 +25,32 @@ pub fn Progress.record(edit self, order: Order, spices: SpiceCount) {
 
 // Takes in another browser's suppers, as if each had just been served here.
 pub fn Progress.merge(edit self, carried: Progress) {
-  for order in whole_menu {
+  // A street takes the record that's carried in, unless it has a better one already.
+  claim every order: Order {
+    @best(order) == better((old self).best(order), carried.best(order))
+  }
+
+  // However old the code is, nothing that was saved is lost or lowered.
+  claim every key, before in old @spices { @spices.get(key) is some(after) and after >= before }
+
+  proof menu_is_in_order()
+  for place, order in whole_menu {
+    invariant every other: Order {
+      @best(other) == better(
+        (old self).best(other),
+        if place_of(other) < place { carried.best(other) } else { none },
+      )
+    }
+
     if carried.best(order) is some(spices) { @record(order, spices) }
+  }
+}
+
+spec fn better(here: SpiceCount?, there: SpiceCount?) -> SpiceCount? {
+  match (here, there) {
+    (some(ours), some(theirs)) => max(ours, theirs)
+    (none, _) => there
+    (_, none) => here
   }
 }
 

@@ -1,5 +1,3 @@
-import ./menu { Order }
-
 fn after_serving(suppers: [(Order, SpiceCount)]) -> Progress {
   var progress = Progress {}
   for (order, spices) in suppers { progress.record(order, spices) }
@@ -19,6 +17,14 @@ test "a code has a mark for each evening street, and then for each night order" 
     (:evening(:bus_stop_lane), 3),
   ])
   expect write(progress) == "supper3x0xxxxx2" + "x".repeat(98) + "1"
+}
+
+test "the evening's streets keep their places, so that a code that's been sent stays good" {
+  keys = "bus_stop_lane bakers_hoist bell_alley rush_hour lantern_market skytrain_road builders_yard grand_parade"
+  place = each(0..8)
+  var progress = Progress {}
+  progress.spices[keys.words().list()[place]] = 2
+  expect write(progress) == "supper" + "x".repeat(place) + "2" + "x".repeat(107 - place)
 }
 
 test "a record under a name that this build doesn't know isn't in the code" {
