@@ -47,7 +47,6 @@ fn parse_exact(code: Str) -> Progress? {
 
   var carried = Progress {}
   for place, order in whole_menu {
-    invariant every at in 0..place { marks[at] is 'x' | '0'..='3' }
     invariant every other: Order {
       if place_of(other) < place {
         marks[place_of(other)] == mark_of(carried.best(other))
@@ -92,7 +91,6 @@ pub proof fn carries_every_record(progress: Progress) {
 pub proof fn same_records_give_same_code(here: Progress, there: Progress) {
   claim if have_same_records(here, there) { write(here) == write(there) }
 
-  menu_is_in_order()
   prove every at in 6..114 { 6 + place_of(whole_menu[at - 6]) == at }
 }
 
