@@ -38,3 +38,48 @@ Unless it says otherwise, this was the built page in Chromium. Safari, real phon
 - **Saving.** Two tabs, leaving the page and coming back, storage that's blocked, and storage that's full and then freed.
 - **Controls.** Double presses, a held Enter, Escape and a click outside with two dialogs open, a drag that ends off the street, keys after the focused control is disabled, and windows from 1 by 1 to 5,000 wide.
 - **Pictures** of the panel, the card and the help on small phones, of dark mode, and of thirteen night orders.
+
+## 2027-01-08, at 251b7da
+
+This looked where the review above didn't. It found two bugs, both in what's shown, and neither changes a record. The code is the same as it was then, so the double tap still stands.
+
+### Bug: after a graphics reset, the street freezes while the game goes on
+
+**Input.** Open Bus Stop Lane in Chromium with a canvas that the GPU draws, and have the GPU process restart, as it may when a driver resets or a phone reclaims memory. Here the flags were `--enable-gpu --use-gl=angle --use-angle=swiftshader --enable-gpu-rasterization --ignore-gpu-blocklist --enable-unsafe-swiftshader`, and the restart was DevTools' `Browser.crashGpuProcess`. The canvas got `contextlost`, and then `contextrestored`. Wait half a minute, ask the cook, and toss.
+
+**Right answer.** The street is drawn again once the browser has restored the canvas, as a plain animated canvas in another tab was. "The dotted preview never lies" (SPEC.md).
+
+**What it did.** In both of two runs, the street was left as part of one frame on plain mint, with no scenery and no plate, and no message. In the longer run:
+
+- that picture was unchanged after 36 seconds, and after the toss;
+- it showed the old aim's white dots and a cross, while the button was gold and said "lands on the bus";
+- the toss was made and gathered a spice, while the picture kept the morning glory in the wok;
+- choosing Bus Stop Lane again didn't help, and resizing the window left it wholly blank. Going to another street brought the picture back.
+
+### Bug: with larger text, the street hides the wok's warning
+
+**Input.** Set the browser's font size to 24, which is Chromium's "Very large". In a window of 1024 by 700, open Bell Alley and wait a second.
+
+**Right answer.** "This toss has no sure way across." can be read, with the hint under it, as it can in a window 900 wide with the same font. README.md says that the wok warns of such a toss, and the help says to "aim until the warning stays away".
+
+**What it did.** The whole warning was behind the street, so a hopeless toss seemed to have none. The hint was one word wide, ran over "Reach" and "Height", and went 231 pixels off the bottom. The warning was also wholly hidden at widths of 1000 and 1100, and mostly at 1200. With a font size of 20 ("Large"), over half of it was hidden at 1000 and 1024. At the usual 16, it showed at every width tried.
+
+### For the owner to decide
+
+Each of these was seen, and may be as intended.
+
+1. **A bicycle doesn't fold a long toss backward, though the page says that it does.** On night order 9, with the cook's 23/12, the rider is told "An oncoming bicycle folds your jump backward", but every jump from it goes forward. The dots are true.
+2. **Letter keys don't work in a Thai layout.** The C key, which types "แ" there, doesn't ask the cook.
+3. **Space doesn't press a focused button on the street.** With the focus on "Mute", "Streets" or "Ask the cook", it tosses.
+4. **Two tabs that save at the same instant lose one's record.** That happened in ten tries of ten, and never with 10 ms between them, so it takes a script. README.md's "No saved supper is ever lost" doesn't allow for it.
+
+### What was tried
+
+All of it was the released page in Chromium. Safari, real phones, a real GPU and listening to the sound weren't tried.
+
+- **The preview, against what's drawn.** A script read the canvas's drawing calls for 1,018 jumps on all 108 streets, with tosses up to six notches from the cook's. The morning glory flew within a tenth of a pixel of each dot before the last. The dots differed from the toss by no more than the carrier's top speed. Their color and the ending matched the button, and as many spices were gathered as were ringed.
+- **Long play.** An hour of the street's time in the wok and then a crossing, and 36 streets in one tab. The page's JavaScript heap stayed under 6 MB.
+- **Sound,** measured through a crossing. It peaks at a fifth of full scale, and is silent when muted.
+- **Controls.** Tossing in the middle of a slider's drag, by key and by a second finger, two mouse buttons at once, Caps Lock, Ctrl+C, a long Space on the card, and one press outside a dialog, over the big button.
+- **Codes.** One that a phone's keyboard is still composing, a selection dragged out of the panel, and a load in a tab that had been frozen while another saved.
+- **Layout.** The usual card and the last one in twelve windows from 320 by 480, three font sizes at ten widths, and the help in forced colors.
