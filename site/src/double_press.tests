@@ -1,5 +1,5 @@
 // Two presses in quick succession, of which the first closes a dialog or the diner's card.
-import test_tabs { BrowserTab, becomes_true, css, wait }
+import test_tabs { BrowserTab, becomes_true, css, role, wait }
 import ./helpers { aim, canvas, jump_to, open_game, status }
 
 with test_tabs
@@ -15,7 +15,7 @@ fn middle_of(tab: BrowserTab, target: Str) -> Spot {
   Spot { x: box.x + box.width / 2.0, y: box.y + box.height / 2.0 }
 }
 
-fn press(tab: BrowserTab, pointer: Pointer, at: Spot) {
+fn press(tab: BrowserTab, pointer: Pointer, at: Spot, slide: F64 = 0.0) {
   // A step is aimed from the corner of whatever is in front.
   front = css(if tab.count(css("dialog")) > 0 { "dialog:last-of-type" } else { "main" })
   corner = tab.bounding_box(front)
@@ -24,10 +24,12 @@ fn press(tab: BrowserTab, pointer: Pointer, at: Spot) {
     :mouse => {
       tab.point_at(front, x, y)
       tab.pointer_down()
+      if slide != 0.0 { tab.point_at(front, x + slide, y) }
       tab.pointer_up()
     }
     :finger => {
       tab.finger_down(front, x, y)
+      if slide != 0.0 { tab.finger_move(front, x + slide, y) }
       tab.finger_up()
     }
   }
@@ -109,4 +111,118 @@ test "a double press on the card leads to the wok, and no further" {
   wait(2s)
   press_twice(tab, pointer, middle_of(tab, button))
   expect sign(tab)[0] == title and is_in_wok(tab) and aim(tab) == [reach, rise]
+}
+
+// A tap tosses or clicks, and a drag aims or slides.
+fn expect_presses_to_do_nothing(tab: BrowserTab, pointer: Pointer, at: Spot) {
+  before = tab.screen()
+  for slide in [0.0, -40.0] {
+    press(tab, pointer, at, slide: slide)
+    expect tab.screen() == before
+  }
+}
+
+test "whichever control is under a press that closes a dialog, a second press doesn't work it" {
+  set_time_limit(120s)
+  pointer = each(Pointer.all)
+
+  // In this window, every control shows beside the dialog.
+  tab = open_game(width: 1900, height: 480)
+  if each(true, false) { jump_to(tab, "bus") }
+  for box in tab.bounding_boxes(css("main :is(canvas, button, input)")) {
+    spot = Spot { x: box.x + box.width * 0.9, y: box.y + box.height / 2.0 }
+    tab.press("s")
+    press(tab, pointer, spot)
+    expect tab.count(css("dialog")) == 0
+    wait(130ms)
+    expect_presses_to_do_nothing(tab, pointer, spot)
+    wait(500ms)
+  }
+}
+
+type Cover = list | help | carry_panel | card | list_over_card
+
+fn open_with(cover: Cover, width: Int, height: Int) -> BrowserTab {
+  tab = open_game(width: 480, height: 320)
+  if cover is :card | :list_over_card {
+    for landing in ["bus", "plate!"] { jump_to(tab, landing) }
+    wait(1.2s)
+  }
+
+  tab.resize(width, height)
+  if cover is not :card {
+    tab.press(if cover is :help { "?" } else { "s" })
+  }
+
+  if cover is :carry_panel { tab.press_in(role(:button, "Carry my suppers"), "enter") }
+  tab
+}
+
+// With no button, it's closed by a press outside it.
+const ways_out: List<(Cover, Text?)> = [
+  (:list, "Close"),
+  (:list, "Go to Night Order 3"),
+  (:list, none),
+  (:help, "Close"),
+  (:help, none),
+  (:carry_panel, "Back"),
+  (:carry_panel, none),
+  (:card, "Cook it again"),
+  (:card, "Next street"),
+  (:list_over_card, "Go to Rush Hour"),
+  (:list_over_card, "Close"),
+]
+
+test "however a press closes a dialog or the card, another that's soon and near does nothing" {
+  set_time_limit(120s)
+  (cover, button) = each(ways_out)
+  (pointer, width, height) = each((Pointer.mouse, 800, 560), (Pointer.finger, 320, 480))
+  tab = open_with(cover, width, height)
+  spot = if button is some(name) { middle_of(tab, name) } else { Spot { x: 3.0, y: 200.0 } }
+  covers = tab.count(css("dialog, .served"))
+  press(tab, pointer, spot)
+  expect tab.count(css("dialog, .served")) < covers
+  wait(480ms)
+  expect_presses_to_do_nothing(tab, pointer, Spot { x: spot.x + 1.0, y: spot.y - 29.0 })
+}
+
+test "a second press only does nothing if it's within both half a second and 30 pixels" {
+  set_time_limit(120s)
+  pointer = each(Pointer.all)
+  (pause, across, up, tosses) = each(
+    (490ms, 20.0, 21.0, false),
+    (510ms, 0.0, 0.0, true),
+    (0ms, 22.0, 23.0, true),
+    (0ms, -31.0, 0.0, true),
+  )
+  tab = open_game()
+  tab.press("s")
+  press(tab, pointer, Spot { x: 60.0, y: 200.0 })
+  wait(pause)
+  press(tab, pointer, Spot { x: 60.0 + across, y: 200.0 - up })
+  expect is_in_wok(tab) == not tosses
+}
+
+test "a press isn't lost for following one that closed nothing, even if a key then did" {
+  set_time_limit(120s)
+  pointer = each(Pointer.all)
+  tab = open_game()
+  tab.press("?")
+  spot = middle_of(tab, css(".help h2"))
+  press(tab, pointer, spot)
+  if each(true, false) { tab.press("escape") } else { tab.press_in("Close", "enter") }
+  press(tab, pointer, spot)
+  expect status(tab) == "Wheee!"
+}
+
+test "after a double press, keys and presses elsewhere work at once" {
+  set_time_limit(120s)
+  pointer = each(Pointer.all)
+  tab = open_game()
+  tab.press("s")
+  press_twice(tab, pointer, middle_of(tab, "Close"))
+  tab.press_in(role(:button, "Mute"), "enter")
+  expect tab.attribute(role(:button, "Mute"), "aria-pressed") == "true"
+  press(tab, pointer, middle_of(tab, "Ask the cook"))
+  expect aim(tab) == ["16", "22"] and is_in_wok(tab)
 }
