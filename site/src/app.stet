@@ -1,5 +1,6 @@
 import widgets/shortcuts
 import widgets/tooltips
+import ./double_press
 import ./keys
 import ./play
 import ./sound
@@ -17,13 +18,18 @@ view Page() {
 
   <main
     class="light"
+    on.mount={double_press.guard_controls()}
     on.keydown={
       if @listener.press(event, keys.commands_for(event)) is some(command) {
         keys.run(command, event)
       }
     }
     on.keyup={sound.resume()}
-    on.pointerup={sound.resume()}
+    on.pointerdown={double_press.note_down(event)}
+    on.pointerup={
+      double_press.note_up(event)
+      sound.resume()
+    }
     on.touchend={sound.resume()}
   >
     <h1 class="sr-only">"One Toss to Supper"</h1>

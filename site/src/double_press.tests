@@ -116,7 +116,7 @@ test "a double press on the card leads to the wok, and no further" {
 // A tap tosses or clicks, and a drag aims or slides.
 fn expect_presses_to_do_nothing(tab: BrowserTab, pointer: Pointer, at: Spot) {
   before = tab.screen()
-  for slide in [0.0, -40.0] {
+  for slide in [0.0, if at.x < 100.0 { 40.0 } else { -40.0 }] {
     press(tab, pointer, at, slide: slide)
     expect tab.screen() == before
   }
@@ -127,7 +127,7 @@ test "whichever control is under a press that closes a dialog, a second press do
   pointer = each(Pointer.all)
 
   // In this window, every control shows beside the dialog.
-  tab = open_game(width: 1900, height: 480)
+  tab = open_game(width: 1640, height: 320)
   if each(true, false) { jump_to(tab, "bus") }
   for box in tab.bounding_boxes(css("main :is(canvas, button, input)")) {
     spot = Spot { x: box.x + box.width * 0.9, y: box.y + box.height / 2.0 }

@@ -4,6 +4,7 @@ import icons { Icon }
 import widgets/dialog
 import widgets/list_keys
 import ../art/dish
+import ../double_press
 import ../play
 import ../rules/menu { Evening, Order, evening_menu, whole_menu }
 import ../rules/night/brief { Number, night_orders }
@@ -16,7 +17,12 @@ const night_columns = 5
 pub view StreetList() {
   var is_carrying = false
 
-  <dialog.Dialog class="streets" aria-label="Tonight’s orders" on.close={play.close_panel()}>
+  <dialog.Dialog
+    class="streets"
+    aria-label="Tonight’s orders"
+    on.close={play.close_panel()}
+    on.pointerdown={double_press.note_down(event)}
+  >
     <div>
       <h2>"Tonight’s orders"</h2>
       <p class="tally">{words.evening_tally(play.progress)}</p>

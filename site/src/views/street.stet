@@ -3,6 +3,7 @@ import browser
 import ../art/backdrop { Backdrop }
 import ../art/picture
 import ../art/point { Point }
+import ../double_press
 import ../play
 
 // A hidden tab gets no frames, so a longer gap than this doesn't count.
@@ -16,7 +17,11 @@ pub view StreetCanvas() {
     role="img"
     aria-label="{if play.scene.order is :night(_) { "A night" } else { "An evening" }} street in enamel tiles"
     class.aiming={play.is_in_wok}
-    on.pointerdown={if event.button == 0 { play.begin_press(event.id, Point(event.x, event.y)) }}
+    on.pointerdown={
+      if event.button == 0 and not double_press.is_second_half(event) {
+        play.begin_press(event.id, Point(event.x, event.y))
+      }
+    }
     on.pointermove={play.move_press(event.id, Point(event.x, event.y))}
     on.pointerup={play.end_press(event.id)}
     on.pointercancel={play.cancel_press(event.id)}

@@ -1,0 +1,55 @@
+// Once a press has closed a dialog or the diner's card, the second half of a double press falls on
+// whatever was behind. It mustn't do anything there.
+import browser
+import ./art/point { Point }
+
+const covers = "dialog, .served"
+const longest_gap_ms = 500.0
+const furthest_slip = 30.0
+
+// The end of the latest press on a cover. It closed that cover if the cover has gone since.
+data Release { cover: Element, at: Point, time: F64 }
+
+var release: Release? = none
+var is_dropping = false
+
+// A control that acts as the pointer goes down has to ask this first. It goes by the events' own
+// times, since opening a street can hold up the second one's handler.
+pub fn is_second_half(event: PointerEvent) -> Bool {
+  first = @release else return false
+  slip = Point(event.client_x, event.client_y) - first.at
+  not first.cover.is_connected
+    and event.time_stamp - first.time <= longest_gap_ms
+    and slip.x.hypot(slip.y) <= furthest_slip
+}
+
+// A pointerdown never leaves a dialog, so one that can be behind another has to call this too.
+pub fn note_down(event: PointerEvent) { @is_dropping = is_second_half(event) }
+
+pub fn note_up(event: PointerEvent) {
+  if @is_dropping { return }
+  cover = browser.event_of(event.handle)?.target_element?.closest(covers) else return
+  @release = Release { cover, at: Point(event.client_x, event.client_y), time: event.time_stamp }
+}
+
+// Keeps a second half from the buttons and the sliders, for as long as the calling task lasts.
+pub fn guard_controls() {
+  window.on_pointerdown(_ => @is_dropping = false, capture: true)
+  window.on_touchstart(event => drop(event), capture: true, passive: false)
+  window.on_mousedown(event => drop(event), capture: true)
+
+  // A click with no count is from the keyboard.
+  window.on_click(event => if event.detail > 0 { drop(event) }, capture: true)
+
+  // If the cover goes now, it's the key that closed it.
+  window.on_keydown(
+    _ => if @release is some(last) and last.cover.is_connected { @release = none },
+    capture: true,
+  )
+}
+
+fn drop(event: Event) {
+  if not @is_dropping { return }
+  event.prevent_default()
+  event.stop_propagation()
+}
