@@ -20,8 +20,8 @@ class Tab:
     def __init__(self, browser, address):
         self.browser, self.address, self.calls, self.session = browser, address, 0, None
         self.unread = b""
-        target = self.call("Target.createTarget", url="about:blank")["targetId"]
-        self.session = self.call("Target.attachToTarget", targetId=target, flatten=True)["sessionId"]
+        self.target = self.call("Target.createTarget", url="about:blank")["targetId"]
+        self.session = self.call("Target.attachToTarget", targetId=self.target, flatten=True)["sessionId"]
 
     def call(self, method, **params):
         self.calls += 1
@@ -53,6 +53,12 @@ class Tab:
     def resize(self, width, height):
         self.call("Emulation.setDeviceMetricsOverride",
                   width=width, height=height, deviceScaleFactor=1, mobile=False)
+
+    def set_hidden(self, is_hidden):
+        window = self.call("Browser.getWindowForTarget", targetId=self.target)["windowId"]
+        self.call("Browser.setWindowBounds", windowId=window,
+                  bounds={"windowState": "minimized" if is_hidden else "normal"})
+        self.wait_for(f"document.hidden == {int(is_hidden)}")
 
     def visit(self):
         self.run("window.isOld = true")
