@@ -14,15 +14,18 @@ pub const tile_size = 14.0
 // A tile is glazed at this many pixels, so that it stays sharp on a dense screen.
 const glazed_size = 22
 
+// A mosaic that's ready to lay, and the sheet that it was glazed on.
+data Glaze { pattern: CanvasPattern, sheet: OffscreenCanvasRenderingContext2D }
+
 // `nearness` is 1 for a layer that moves with the street, and less for one that's further off.
-data Layer { mosaic: Mosaic, pattern: CanvasPattern, nearness: F64 }
+data Layer { mosaic: Mosaic, glaze: Glaze, nearness: F64 }
 
 pub type Backdrop {
   pub readonly order: Order,
-  stars: CanvasPattern,
+  stars: Glaze,
   layers: List<Layer>,
-  pavement: CanvasPattern,
-  moon: CanvasPattern,
+  pavement: Glaze,
+  moon: Glaze,
 }
 
 pub fn Backdrop.new(order: Order) -> Backdrop {
@@ -48,18 +51,26 @@ pub fn Backdrop.new(order: Order) -> Backdrop {
   }
 }
 
+// Whether the browser has reset its graphics since this was glazed.
+pub fn Backdrop.is_wiped(self) -> Bool {
+  @stars.is_wiped()
+    or @pavement.is_wiped()
+    or @moon.is_wiped()
+    or @layers.any(layer => layer.glaze.is_wiped())
+}
+
 pub fn Backdrop.draw(self, pen: Pen, camera: Camera) {
   sunset_top = @layers[0].top()
   if camera.top() < sunset_top {
-    lay(pen, camera, @stars, 0.2, camera.top(), sunset_top + 1.0)
+    lay(pen, camera, @stars.pattern, 0.2, camera.top(), sunset_top + 1.0)
   }
 
   for layer in @layers {
     bottom = if layer.nearness < 1.0 { -F64(town.lowest_roof) * tile_size } else { 0.0 }
-    lay(pen, camera, layer.pattern, layer.nearness, layer.top() + 1.0, bottom)
+    lay(pen, camera, layer.glaze.pattern, layer.nearness, layer.top() + 1.0, bottom)
   }
 
-  lay(pen, camera, @pavement, 1.0, -1.0, camera.bottom())
+  lay(pen, camera, @pavement.pattern, 1.0, -1.0, camera.bottom())
   if @order is :night(number) { @draw_moon(pen, camera, number) }
 }
 
@@ -68,7 +79,7 @@ fn Backdrop.draw_moon(self, pen: Pen, camera: Camera, number: Int) {
   tiles = Point(F64(24 + scatter_below(30, number, 6)), -F64(45 + scatter_below(4, number, 7)))
   scale = tile_size / F64(glazed_size)
   pen.at(tiles * tile_size + Point(drift(camera, 0.2), 0.0), wide: scale, tall: scale, () => {
-    pen.context.fill_style = @moon
+    pen.context.fill_style = @moon.pattern
     pen.context.fill_rect(0, 0, 7 * glazed_size, 7 * glazed_size)
   })
 }
@@ -93,8 +104,8 @@ fn Layer.column_at(self, x: F64, camera: Camera) -> Int {
 }
 
 fn layer(take mosaic: Mosaic, nearness: F64) -> Layer {
-  pattern = glaze(mosaic)
-  Layer { mosaic, pattern, nearness }
+  glazed = glaze(mosaic)
+  Layer { mosaic, glaze: glazed, nearness }
 }
 
 fn Layer.top(self) -> F64 { -F64(@mosaic.rows) * tile_size }
@@ -113,7 +124,7 @@ fn lay(pen: Pen, camera: Camera, pattern: CanvasPattern, nearness: F64, top: F64
   })
 }
 
-fn glaze(mosaic: Mosaic) -> CanvasPattern {
+fn glaze(mosaic: Mosaic) -> Glaze {
   (width, height) = (mosaic.columns * glazed_size, mosaic.rows * glazed_size)
   sheet = blank_sheet(width, height)
   for row in 0..mosaic.rows {
@@ -141,8 +152,12 @@ fn glaze(mosaic: Mosaic) -> CanvasPattern {
   sheet.global_composite_operation = :source_atop
   sheet.fill_style = gloss()
   sheet.fill_rect(0, 0, width, height)
-  pattern_of(sheet)
+  Glaze { pattern: pattern_of(sheet), sheet }
 }
+
+// A sheet can be lost when the street's canvas isn't, and its pattern goes with it. It comes back
+// with its settings at their defaults, which still shows if there was no frame in between.
+fn Glaze.is_wiped(self) -> Bool { @sheet.global_composite_operation != :source_atop }
 
 // The grout, the highlight and the shadow that turn a square of color into a tile.
 fn gloss() -> CanvasPattern {

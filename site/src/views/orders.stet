@@ -156,11 +156,15 @@ view Dish() {
     height="270"
     aria-hidden="true"
     on.mount={
-      if element.get_context("2d") is some(context) {
-        dish.draw(context, play.scene.game.seasoning)
-      }
+      paint_dish(element)
+      element.on_contextrestored(_ => paint_dish(element))
     }
   ></canvas>
+}
+
+fn paint_dish(canvas: HTMLCanvasElement) {
+  context = canvas.get_context("2d") else return
+  dish.draw(context, play.scene.game.seasoning)
 }
 
 // A star for each spice. The words beside them say the same.

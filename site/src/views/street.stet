@@ -37,7 +37,10 @@ fn animate(canvas: HTMLCanvasElement) {
     now = await Window.next_frame()
     play.advance(min(now - last_frame, longest_frame_ms) / 1000.0, fit(canvas))
     last_frame = now
-    if backdrop.order != play.scene.order { backdrop = Backdrop(play.scene.order) }
+    if backdrop.order != play.scene.order or backdrop.is_wiped() {
+      backdrop = Backdrop(play.scene.order)
+    }
+
     picture.draw(context, play.scene, backdrop)
   }
 }
