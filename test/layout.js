@@ -1,0 +1,60 @@
+// Judges the page's layout, for large_text.py. Each fault is a line of words.
+const all = selector => [...document.querySelectorAll(selector)];
+const boxOf = element => element.getBoundingClientRect();
+const nameOf = element => `"${element.ariaLabel || element.innerText || element.tagName}"`;
+
+// A line's box is a little taller than its letters, and may overlap its neighbor's by that much.
+function wordsIn(element) {
+  const walker = document.createTreeWalker(element, NodeFilter.SHOW_TEXT), lines = [];
+  while (walker.nextNode()) {
+    const node = walker.currentNode, range = new Range();
+    if (!node.data.trim()) continue;
+    range.selectNode(node);
+    const size = parseFloat(getComputedStyle(node.parentElement).fontSize);
+    for (const { x, y, width, height } of range.getClientRects()) {
+      const box = new DOMRect(x, y + (height - size) / 2, width, size);
+      lines.push({ name: `"${node.data}"`, box, size });
+    }
+  }
+  return lines;
+}
+
+const slack = 0.5;
+const isInside = (a, b) => a.left >= b.left - slack && a.right <= b.right + slack
+  && a.top >= b.top - slack && a.bottom <= b.bottom + slack;
+const overlap = (a, b) => a.left < b.right - slack && b.left < a.right - slack
+  && a.top < b.bottom - slack && b.top < a.bottom - slack;
+
+// Everything in a part has to be inside it and on the screen, with nothing over anything else.
+function* faultsIn(part) {
+  const controls = [...part.querySelectorAll("button, input")];
+  const words = wordsIn(part), screen = new DOMRect(0, 0, innerWidth, innerHeight);
+  const things = controls.map(control => ({ name: nameOf(control), box: boxOf(control) }));
+  for (const control of controls) {
+    for (const { name, box } of wordsIn(control)) {
+      if (!isInside(box, boxOf(control))) yield `${name} spills out of its button`;
+    }
+  }
+  for (const { name, box } of [...things, ...words]) {
+    if (!isInside(box, boxOf(part))) yield `${name} is outside the ${part.className}`;
+    if (!isInside(box, screen)) yield `${name} is off the screen`;
+  }
+  const labels = new Set(controls.flatMap(wordsIn).map(line => line.name));
+  for (const group of [words, [...things, ...words.filter(line => !labels.has(line.name))]]) {
+    for (const [index, one] of group.entries()) {
+      for (const other of group.slice(index + 1)) {
+        if (overlap(one.box, other.box)) yield `${one.name} overlaps ${other.name}`;
+      }
+    }
+  }
+}
+
+function faults() {
+  const found = all(".dock, .top, .served").flatMap(part => [...faultsIn(part)]);
+  for (const box of all("html, .served")) {
+    if (box.scrollWidth > box.clientWidth || box.scrollHeight > box.clientHeight) {
+      found.push(`the ${box.className || "page"} scrolls`);
+    }
+  }
+  return [...new Set(found)];
+}
