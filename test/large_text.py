@@ -1,28 +1,107 @@
 #!/usr/bin/env python3
-"""Checks that everything round the street can be read and used when the browser's text is large.
+"""Checks that everything round the street can be read and used, at font sizes from 16 to 24.
 
 A page test can't set the browser's font size.
 """
+import json
 import pathlib
+import random
 
 from chromium import open_tab
 
 JUDGE = pathlib.Path(__file__).with_name("layout.js").read_text()
 
-WINDOWS = [(1000, 700), (1024, 700), (1200, 700), (800, 390), (480, 320), (320, 480)]
+# The street only moves when it's played, so that its longest words stay while they're measured.
+PLAYER = """
+let now = 0, waiting = [];
+window.requestAnimationFrame = callback => waiting.push(callback);
+window.says = words => document.querySelector("main").innerText.includes(words);
+window.play_until = async (words, goes_on_gold) => {
+  while (!says(words)) {
+    if (now > 600000) throw Error(`the page never said ${words}`);
+    if (goes_on_gold) document.querySelector(".go.ready")?.click();
+    now += 100;
+    for (const callback of waiting.splice(0)) callback(now);
+    await new Promise(done => setTimeout(done));
+  }
+};
+"""
+
+EVENING = "bus_stop_lane bakers_hoist bell_alley rush_hour lantern_market skytrain_road builders_yard grand_parade"
+ALL_SERVED = {key: 3 for key in EVENING.split() + [f"night_{number}" for number in range(1, 101)]}
+
+REPORTED = [(1000, 700), (1024, 700), (1200, 700), (800, 390), (480, 320), (320, 480)]
+
+# Each side of every size at which the styles change, and some others.
+draw = random.Random(1)
+WINDOWS = [(width, height)
+           for width in [320, 359, 360, 479, 480, 599, 600, 699, 700, 999, 1000, 1499, 1500]
+           for height in [320, 479, 480, 639, 640, 1000]]
+WINDOWS += REPORTED + [(draw.randint(320, 1600), draw.randint(320, 1000)) for _ in range(30)]
+WINDOWS = [window for window in WINDOWS if max(window) >= 480]
+ROOMY = (1920, 1080)
+
 faults = []
 
+
+def judge(tab, size):
+    tab.call("Page.setFontSizes", fontSizes={"standard": size})
+    return tab.run("[faults(), textSizes()]")
+
+
+def check_every_window(tab, scene):
+    for has_touch in [False, True]:
+        tab.call("Emulation.setTouchEmulationEnabled", enabled=has_touch)
+        for window in WINDOWS + [ROOMY]:
+            tab.resize(*window)
+            for size in [16, 20 if window in REPORTED else draw.randint(17, 23), 24]:
+                found, sizes = judge(tab, size)
+                if size == 16:
+                    usual = sizes
+                least = size / 16 if window == ROOMY else 1
+                found += [f"{words} is too small" for words in sizes if sizes[words] < least * usual[words] - 0.01]
+                faults.extend(f"{scene}, {window}, font {size}, touch {has_touch}: {fault}" for fault in found)
+
+    # A small window is quicker to paint.
+    tab.resize(480, 320)
+
+
+def choose(tab, street):
+    tab.click("[aria-label=Streets]")
+    tab.click(f"#go-{street}")
+
+
 with open_tab() as tab:
+    tab.call("Page.enable")
+    tab.call("Page.addScriptToEvaluateOnNewDocument",
+             source=f"{PLAYER} localStorage.progress = {json.dumps({'spices': ALL_SERVED})!r}")
+    tab.resize(480, 320)
     tab.visit()
     tab.run(JUDGE)
-    tab.click("[aria-label=Streets]")
-    tab.click("#go-bell_alley")
-    tab.wait_for("document.querySelector('.dock p strong')")
-    for size in [20, 24]:
-        tab.call("Page.setFontSizes", fontSizes={"standard": size})
-        for width, height in WINDOWS:
-            tab.resize(width, height)
-            faults += [f"{width} by {height} at {size}: {fault}" for fault in tab.run("faults()")]
+
+    choose(tab, "bell_alley")
+    tab.run("play_until('no sure way across')")
+    check_every_window(tab, "the warning and the longest hint")
+
+    choose(tab, "grand_parade")
+    tab.click(".extras button")
+    tab.run("play_until('A rising hoist', true).then(() => play_until('lands on the skytrain'))")
+    check_every_window(tab, "the button's longest words")
+    tab.run("play_until('lands on the tuk-tuk')")
+    tab.click(".go")
+    tab.run("play_until('your toss is good')")
+    check_every_window(tab, "the longest advice")
+
+    choose(tab, "night_100")
+    tab.run("play_until('no sure way across')")
+    check_every_window(tab, "the longest sign")
+
+    # The nurse has the longest thanks.
+    choose(tab, "night_1")
+    tab.click(".extras button")
+    tab.run("play_until('Everyone has had supper', true)")
+    tab.run("document.getAnimations().forEach(animation => animation.finish())")
+    check_every_window(tab, "the tallest card")
 
 if faults:
     raise SystemExit("\n".join(faults[:40]) + f"\n{len(faults)} faults in all")

@@ -56,5 +56,16 @@ function faults() {
       found.push(`the ${box.className || "page"} scrolls`);
     }
   }
-  return [...new Set(found)];
+  return [...new Set(found), ...streetFaults()];
 }
+
+// The camera keeps its promises on a canvas of 320 by 200, with 0.26 of its height for the sign.
+function streetFaults() {
+  const street = boxOf(document.querySelector(".stage > canvas"));
+  return [
+    street.width < 320 || street.height < Math.max(200, innerHeight / 2) ? "the street is too small" : [],
+    all(".sign, .tools").some(box => boxOf(box).bottom > 0.26 * street.height) ? "the sign is too low" : [],
+  ].flat();
+}
+
+const textSizes = () => Object.fromEntries(all("main").flatMap(wordsIn).map(line => [line.name, line.size]));
