@@ -42,6 +42,25 @@ button {
 
 button:hover:enabled { filter: brightness(1.05); }
 
+/*
+ * What's round the street is measured in --unit, which is a rem wherever there's room. Each layout
+ * fits its least window at 16px, and --room is the unit at which this window would be just that size.
+ */
+main { --room: min(100vw / 37.5, 100dvh / 30); }
+
+.top, .served, .dock {
+  --unit: min(1rem, max(16px, var(--room)));
+  --spacing: calc(0.25 * var(--unit));
+  --control-height: calc(2 * var(--unit));
+  font-size: calc(0.875 * var(--unit));
+
+  /* Stet's look is larger on a touch screen. */
+  @media (pointer: coarse) {
+    --control-height: calc(2.75 * var(--unit));
+    font-size: var(--unit);
+  }
+}
+
 /* The street */
 
 .stage {
@@ -62,16 +81,16 @@ button:hover:enabled { filter: brightness(1.05); }
 
 .top {
   position: absolute;
-  inset: 0.75rem 0.75rem auto;
+  inset: calc(0.75 * var(--unit)) calc(0.75 * var(--unit)) auto;
   display: flex;
-  gap: 0.5rem;
+  gap: calc(0.5 * var(--unit));
   align-items: start;
   justify-content: space-between;
   pointer-events: none;
 }
 
 .sign {
-  padding: 0.5rem 1.1rem;
+  padding: calc(0.5 * var(--unit)) calc(1.1 * var(--unit));
   border: var(--rim);
   border-radius: 14px;
   color: var(--cream);
@@ -79,17 +98,17 @@ button:hover:enabled { filter: brightness(1.05); }
   box-shadow: inset 0 0 0 2px var(--teal), inset 0 0 0 4px var(--cream);
 }
 
-.sign h2 { font-size: 1.2rem; }
-.sign p { font-size: 0.8rem; }
+.sign h2 { font-size: calc(1.2 * var(--unit)); }
+.sign p { font-size: calc(0.8 * var(--unit)); }
 
 .tools {
   display: flex;
-  gap: 0.4rem;
+  gap: calc(0.4 * var(--unit));
   pointer-events: auto;
 }
 
-.tools button { width: 2.5rem; height: 2.5rem; }
-.tools svg { width: 1.2rem; height: 1.2rem; }
+.tools button { width: calc(2.5 * var(--unit)); height: calc(2.5 * var(--unit)); }
+.tools svg { width: calc(1.2 * var(--unit)); height: calc(1.2 * var(--unit)); }
 .tools [aria-pressed="true"] { background: var(--gold); }
 
 /* The diner's card, and the dialogs */
@@ -106,13 +125,13 @@ button:hover:enabled { filter: brightness(1.05); }
   position: absolute;
   inset: 0 30% 0 0;
   display: grid;
-  gap: 0.6rem;
+  gap: calc(0.6 * var(--unit));
   justify-items: center;
-  width: min(26rem, 100% - 1.5rem);
+  width: min(calc(26 * var(--unit)), 100% - calc(1.5 * var(--unit)));
   height: fit-content;
   max-height: 100%;
   margin: auto;
-  padding: 1.5rem;
+  padding: calc(1.5 * var(--unit));
   overflow: auto;
   text-align: center;
   animation: arrive 400ms ease-out;
@@ -120,18 +139,18 @@ button:hover:enabled { filter: brightness(1.05); }
 
 @keyframes arrive { from { opacity: 0; translate: 0 1rem; } }
 
-.served h2, dialog h2 { font-size: 1.7rem; }
-.served canvas { width: 9rem; height: auto; }
+.served h2 { font-size: calc(1.7 * var(--unit)); }
+.served canvas { width: calc(9 * var(--unit)); height: auto; }
 .served .row { justify-content: center; }
 .onward { background: var(--gold); }
 
 .thanks {
-  font: italic 1.2rem / 1.3 var(--font-heading);
+  font: italic calc(1.2 * var(--unit)) / 1.3 var(--font-heading);
 }
 
 .thanks cite {
   display: block;
-  font: 0.85rem / 2 var(--font-sans);
+  font: calc(0.85 * var(--unit)) / 2 var(--font-sans);
 }
 
 .stars, .stars span { display: inline-flex; }
@@ -240,6 +259,7 @@ button:hover:enabled { filter: brightness(1.05); }
   .carry > div { grid-template-columns: 1fr 1fr; row-gap: 0.3rem; }
 }
 
+dialog h2 { font-size: 1.7rem; }
 dialog h2:focus { outline: none; }
 
 .help { width: min(44rem, 100% - 1.5rem); }
@@ -270,10 +290,12 @@ dialog h2:focus { outline: none; }
 
 .dock {
   display: grid;
-  grid-template: "status aim extras go" 4.5rem / minmax(0, 1fr) 15rem auto 12rem;
-  gap: 0.5rem 1.5rem;
+  grid-template:
+    "status aim extras go" calc(4.5 * var(--unit))
+    / minmax(0, 1fr) calc(15 * var(--unit)) auto calc(12 * var(--unit));
+  gap: calc(0.5 * var(--unit)) calc(1.5 * var(--unit));
   align-items: center;
-  padding: 0.7rem 1.25rem;
+  padding: calc(0.7 * var(--unit)) calc(1.25 * var(--unit));
   border-top: 3px solid var(--ink);
   background: var(--cream);
 }
@@ -281,36 +303,36 @@ dialog h2:focus { outline: none; }
 .dock p {
   grid-area: status;
   margin: 0;
-  font: 1.2rem / 1.25 var(--font-heading);
+  font: calc(1.2 * var(--unit)) / 1.25 var(--font-heading);
 }
 
 /* A warning has a line of its own, which the hint under it shrinks to make room for. */
-.dock p:has(strong) { font-size: 0.95rem; line-height: 1.15; }
+.dock p:has(strong) { font-size: calc(0.95 * var(--unit)); line-height: 1.15; }
 .dock p strong { display: block; color: var(--chilli); }
 
 .aim {
   grid-area: aim;
   display: grid;
-  gap: 0.4rem;
+  gap: calc(0.4 * var(--unit));
 }
 
 .aim label {
   display: flex;
-  gap: 0.4rem;
+  gap: calc(0.4 * var(--unit));
   align-items: center;
   font-weight: 600;
 }
 
-.aim label > :first-child { flex: 0 0 3rem; }
+.aim label > :first-child { flex: 0 0 calc(3 * var(--unit)); }
 
 .aim input {
   flex: 1;
   min-width: 0;
-  min-height: 1.6rem;
+  min-height: calc(1.6 * var(--unit));
 }
 
 .notch {
-  flex: 0 0 1.2rem;
+  flex: 0 0 calc(1.2 * var(--unit));
   text-align: end;
   font-variant-numeric: tabular-nums;
 }
@@ -318,11 +340,11 @@ dialog h2:focus { outline: none; }
 .extras {
   grid-area: extras;
   display: grid;
-  gap: 0.3rem;
+  gap: calc(0.3 * var(--unit));
 }
 
 .extras button {
-  min-height: 2.1rem;
+  min-height: calc(2.1 * var(--unit));
   padding-block: 0;
   justify-content: start;
   background: var(--mint);
@@ -331,7 +353,7 @@ dialog h2:focus { outline: none; }
 .go {
   grid-area: go;
   display: grid;
-  grid-template-rows: auto 1.2rem;
+  grid-template-rows: auto calc(1.2 * var(--unit));
   gap: 0;
   align-content: center;
   height: 100%;
@@ -340,43 +362,68 @@ dialog h2:focus { outline: none; }
   transition: none;
 }
 
-.go strong { font: 700 1.6rem / 1.1 var(--font-heading); }
+.go strong { font: 700 calc(1.6 * var(--unit)) / 1.1 var(--font-heading); }
 .dock .ready { background: var(--gold); }
+
+/* Larger words need a row of their own in a wider window too, but they mustn't shrink there. */
+@media (1000px <= width < 62.5em) and (height >= 480px) {
+  .dock {
+    grid-template:
+      "status status status" calc(3 * var(--unit))
+      "aim extras go" calc(4.5 * var(--unit)) / minmax(0, 1fr) auto calc(12 * var(--unit));
+    padding-block: calc(0.4 * var(--unit)) calc(0.7 * var(--unit));
+  }
+
+  .dock p { text-align: center; }
+}
 
 @media (width < 1000px) {
   .dock {
     grid-template:
-      "status status status" 2.5rem
-      "aim extras go" 4.5rem / minmax(0, 1fr) auto 12rem;
-    padding: 0.4rem 0.8rem 0.7rem;
+      "status status status" calc(2.5 * var(--unit))
+      "aim extras go" calc(4.5 * var(--unit)) / minmax(0, 1fr) auto calc(12 * var(--unit));
+    padding: calc(0.4 * var(--unit)) calc(0.8 * var(--unit)) calc(0.7 * var(--unit));
   }
 
   .dock p {
-    font-size: 1rem;
+    font-size: var(--unit);
     text-align: center;
   }
 }
 
 @media (width < 600px) {
+  main { --room: min(100vw / 22.5, 100dvh / 40); }
+
   .dock {
     grid-template:
-      "status status" 3.5rem
+      "status status" calc(3.5 * var(--unit))
       "aim aim" auto
-      "extras go" 5rem / auto minmax(0, 1fr);
-    column-gap: 0.6rem;
+      "extras go" calc(5 * var(--unit)) / auto minmax(0, 1fr);
+    column-gap: calc(0.6 * var(--unit));
   }
 
-  .dock p:has(strong) { font-size: 0.85rem; }
+  .dock p:has(strong) { font-size: calc(0.85 * var(--unit)); }
   .extras { height: 100%; }
   .go span { font-size: min(1em, 3.75vw); }
-  .sign { padding-inline: 0.8rem; }
-  .sign h2 { font-size: 1.05rem; }
-  .sign p { font-size: 0.7rem; }
-  .tools { gap: 0.2rem; }
-  .tools button { width: min(2.3rem, 10.5vw); min-width: 0; }
+  .sign { padding-inline: calc(0.8 * var(--unit)); }
+  .sign h2 { font-size: calc(1.05 * var(--unit)); }
+  .sign p { font-size: calc(0.7 * var(--unit)); }
+  .tools { gap: calc(0.2 * var(--unit)); }
+  .tools button { width: min(calc(2.3 * var(--unit)), 10.5vw); min-width: 0; }
 
   /* The card covers the controls, which have done their job, and leaves the diner in view. */
-  .served { position: fixed; z-index: 1; inset: auto 0 0.5rem; gap: 0.3rem; padding: 1.1rem; }
+  .served {
+    position: fixed;
+    z-index: 1;
+    inset: auto 0 calc(0.5 * var(--unit));
+    gap: calc(0.3 * var(--unit));
+    padding: calc(1.1 * var(--unit));
+  }
+}
+
+/* Where the card is inside the street, it only grows as far as the dock leaves it room. */
+@media (height >= 640px) and (width >= 600px) {
+  .served { --room: min(100vw / 37.5, 100dvh / 42); }
 }
 
 /* With its dish and its tallies, the card may need more height than a short window's street has. */
@@ -386,37 +433,55 @@ dialog h2:focus { outline: none; }
 
 /* Where there's little sky, or its words would wrap, the sign shrinks to keep clear of the highest trays. */
 @media (height < 480px), (height < 640px) and (width < 600px), (width < 360px) {
-  .top { inset: 0.4rem 0.4rem auto; gap: 0.3rem; }
-  .sign { padding: 0.35rem 0.6rem; }
-  .sign h2 { font-size: 0.95rem; line-height: 1.15; }
-  .sign p { font-size: 0.7rem; line-height: 1.15; }
-  .served canvas { width: 6rem; }
+  main { --room: min(100vw / 20, 100dvh / 30); }
+  .top { inset: calc(0.4 * var(--unit)) calc(0.4 * var(--unit)) auto; gap: calc(0.3 * var(--unit)); }
+  .sign { padding: calc(0.35 * var(--unit)) calc(0.6 * var(--unit)); }
+  .sign h2 { font-size: calc(0.95 * var(--unit)); line-height: 1.15; }
+  .sign p { font-size: calc(0.7 * var(--unit)); line-height: 1.15; }
+  .served canvas { width: calc(6 * var(--unit)); }
 }
 
 /* A phone on its side needs all the height that it can get for the street. */
 @media (height < 480px) and (width >= 480px) {
+  main { --room: min(100vw / 43.75, 100dvh / 20); }
+
   .dock {
-    grid-template: "status aim extras go" 4rem / minmax(0, 1fr) 9rem auto 9.5rem;
-    column-gap: 0.7rem;
-    padding: 0.3rem 0.8rem;
+    grid-template:
+      "status aim extras go" calc(4 * var(--unit))
+      / minmax(0, 1fr) calc(9 * var(--unit)) auto calc(9.5 * var(--unit));
+    column-gap: calc(0.7 * var(--unit));
+    padding: calc(0.3 * var(--unit)) calc(0.8 * var(--unit));
   }
 
-  .dock p { font-size: 0.8rem; }
-  .dock p:has(strong) { font-size: 0.75rem; }
-  .extras button { min-height: 1.8rem; }
-  .go { padding-inline: 0; }
-  .served { gap: 0.1rem; padding: 0.9rem; }
-  .served h2 { font-size: 1.3rem; }
-  .thanks { font-size: 1rem; }
+  .dock p { font-size: calc(0.8 * var(--unit)); }
+  .dock p:has(strong) { font-size: calc(0.75 * var(--unit)); }
+  .extras button { min-height: calc(1.8 * var(--unit)); }
+  .served { gap: calc(0.1 * var(--unit)); padding: calc(0.9 * var(--unit)); }
+  .served h2 { font-size: calc(1.3 * var(--unit)); }
+  .thanks { font-size: var(--unit); }
 }
 
 /* A small one has no room for the words beside the controls. */
 @media (height < 480px) and (480px <= width < 700px) {
+  main { --room: min(100vw / 30, 100dvh / 20); }
+
   .dock {
     grid-template:
-      "status status status" 2rem
-      "aim extras go" 4rem / minmax(0, 1fr) auto 9.5rem;
-    gap: 0.2rem 0.4rem;
-    padding-inline: 0.5rem;
+      "status status status" calc(2 * var(--unit))
+      "aim extras go" calc(4 * var(--unit)) / minmax(0, 1fr) auto calc(9.5 * var(--unit));
+    gap: calc(0.2 * var(--unit)) calc(0.4 * var(--unit));
+    padding-inline: calc(0.5 * var(--unit));
   }
+}
+
+/* On a phone, the button's longest words may need two lines. */
+@media (height < 480px), (width < 600px) {
+  .go { grid-template-rows: auto minmax(calc(1.2 * var(--unit)), auto); padding: 0; }
+  .go span { align-self: end; line-height: 1; white-space: normal; }
+}
+
+/* On the narrowest, the tallest card would scroll unless it's packed closer. */
+@media (width < 400px) {
+  .served { padding-inline: calc(0.8 * var(--unit)); line-height: 1.25; }
+  .served button { padding-inline: 0.4em; }
 }

@@ -1,5 +1,6 @@
 // Judges the page's layout, for large_text.py. Each fault is a line of words.
 const all = selector => [...document.querySelectorAll(selector)];
+const parts = () => all(".dock, .top, .served");
 const boxOf = element => element.getBoundingClientRect();
 const nameOf = element => `"${element.ariaLabel || element.innerText || element.tagName}"`;
 
@@ -35,6 +36,7 @@ function* faultsIn(part) {
       if (!isInside(box, boxOf(control))) yield `${name} spills out of its button`;
     }
   }
+  if (!isInside(boxOf(part), screen)) yield `the ${part.className} is off the screen`;
   for (const { name, box } of [...things, ...words]) {
     if (!isInside(box, boxOf(part))) yield `${name} is outside the ${part.className}`;
     if (!isInside(box, screen)) yield `${name} is off the screen`;
@@ -50,7 +52,7 @@ function* faultsIn(part) {
 }
 
 function faults() {
-  const found = all(".dock, .top, .served").flatMap(part => [...faultsIn(part)]);
+  const found = parts().flatMap(part => [...faultsIn(part)]);
   for (const box of all("html, .served")) {
     if (box.scrollWidth > box.clientWidth || box.scrollHeight > box.clientHeight) {
       found.push(`the ${box.className || "page"} scrolls`);
@@ -68,4 +70,4 @@ function streetFaults() {
   ].flat();
 }
 
-const textSizes = () => Object.fromEntries(all("main").flatMap(wordsIn).map(line => [line.name, line.size]));
+const textSizes = () => Object.fromEntries(parts().flatMap(wordsIn).map(line => [line.name, line.size]));
