@@ -49,10 +49,10 @@ def judge(tab, size):
     return tab.run("[faults(), textSizes()]")
 
 
-def check_every_window(tab, scene):
+def check_every_window(tab, scene, windows=WINDOWS):
     for has_touch in [False, True]:
         tab.call("Emulation.setTouchEmulationEnabled", enabled=has_touch)
-        for window in WINDOWS + [ROOMY]:
+        for window in windows + [ROOMY]:
             tab.resize(*window)
             for size in [16, 20 if window in REPORTED else draw.randint(17, 23), 24]:
                 found, sizes = judge(tab, size)
@@ -102,6 +102,14 @@ with open_tab() as tab:
     tab.run("play_until('Everyone has had supper', true)")
     tab.run("document.getAnimations().forEach(animation => animation.finish())")
     check_every_window(tab, "the tallest card")
+
+    tab.click("[aria-label=Streets]")
+    check_every_window(tab, "the list", REPORTED)
+    tab.click(".streets footer button")
+    check_every_window(tab, "the panel for carrying suppers", REPORTED)
+    tab.click(".carry footer button")
+    tab.click("[aria-label='How to play']")
+    check_every_window(tab, "the help", REPORTED)
 
 if faults:
     raise SystemExit("\n".join(faults[:40]) + f"\n{len(faults)} faults in all")

@@ -51,7 +51,21 @@ function* faultsIn(part) {
   }
 }
 
+// A dialog may scroll down, but nothing in it may be cut off at the side.
+function* faultsInDialog(dialog) {
+  const [left, right] = [boxOf(dialog).left, boxOf(dialog).right];
+  for (const control of dialog.querySelectorAll("button, input, textarea")) {
+    if (boxOf(control).left < left || boxOf(control).right > right) yield `${nameOf(control)} is cut off`;
+  }
+  for (const box of [dialog, ...dialog.querySelectorAll("div, button")]) {
+    if (box.scrollWidth > box.clientWidth + 1) yield `${nameOf(box).slice(0, 40)} is too wide`;
+  }
+}
+
 function faults() {
+  const dialog = all("dialog").at(-1);
+  if (dialog) return [...faultsInDialog(dialog)];
+
   const found = parts().flatMap(part => [...faultsIn(part)]);
   for (const box of all("html, .served")) {
     if (box.scrollWidth > box.clientWidth || box.scrollHeight > box.clientHeight) {
