@@ -159,7 +159,7 @@ main { --room: min(100vw / 37.5, 100dvh / 30); }
 
 .orders {
   display: grid;
-  grid-template-columns: repeat(auto-fit, minmax(11rem, 1fr));
+  grid-template-columns: repeat(auto-fit, minmax(min(11rem, 100%), 1fr));
   gap: 0.5rem;
 }
 
@@ -176,7 +176,7 @@ main { --room: min(100vw / 37.5, 100dvh / 30); }
 .orders button:nth-child(3n + 2) { background: var(--rose); }
 .orders button:nth-child(3n) { background: var(--butter); }
 .orders [aria-current="true"] { box-shadow: inset 0 0 0 2px var(--ink); }
-.orders strong { font: 700 1.05rem var(--font-heading); }
+.orders strong { font: 700 min(1.05rem, 6vw) var(--font-heading); }
 
 .orders button > span {
   display: flex;
@@ -206,6 +206,10 @@ main { --room: min(100vw / 37.5, 100dvh / 30); }
 :is(.streets, .carry) footer { flex-wrap: nowrap; align-items: center; margin: 0 min(0.9rem, 2vw); }
 .streets footer button { padding-inline: min(0.75rem, 2.5vw); }
 
+/* In a narrow window, larger text takes no room from the list, and stops growing where it wouldn't fit. */
+.streets { max-width: calc(100% - min(2em, 32px) - 6px); }
+.streets button { font-size: min(1em, 5vw); }
+
 .night-orders {
   display: grid;
   grid-template-columns: repeat(5, minmax(0, 1fr));
@@ -225,8 +229,8 @@ main { --room: min(100vw / 37.5, 100dvh / 30); }
 
 .night-orders .fed { color: var(--ink); background: var(--gold); box-shadow: var(--gloss); }
 .night-orders [aria-current="true"] { box-shadow: inset 0 0 0 2px var(--cream); }
-.night-orders strong { font: 700 1.05rem var(--font-heading); }
-.night-orders button > span { position: relative; font-size: 0.7rem; font-weight: 400; }
+.night-orders strong { font: 700 min(1.05rem, 6vw) var(--font-heading); }
+.night-orders button > span { position: relative; font-size: min(0.7rem, 3.5vw); font-weight: 400; }
 
 .carry h2 { grid-column: 1 / -1; font-size: 1.3rem; }
 

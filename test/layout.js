@@ -58,7 +58,7 @@ function* faultsInDialog(dialog) {
     if (boxOf(control).left < left || boxOf(control).right > right) yield `${nameOf(control)} is cut off`;
   }
   for (const box of [dialog, ...dialog.querySelectorAll("div, button")]) {
-    if (box.scrollWidth > box.clientWidth + 1) yield `${nameOf(box).slice(0, 40)} is too wide`;
+    if (box.scrollWidth > box.clientWidth) yield `${nameOf(box).slice(0, 40)} is too wide`;
   }
 }
 
