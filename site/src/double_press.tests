@@ -43,16 +43,11 @@ fn press_twice(tab: BrowserTab, pointer: Pointer, at: Spot) {
 
 fn sign(tab: BrowserTab) -> List<Text> { tab.texts(css(".sign > *")) }
 
-fn go_on_gold(tab: BrowserTab) {
-  expect becomes_true(30s, () => tab.count(css(".go.ready")) == 1)
-  tab.press("space")
-  expect becomes_true(4s, () => status(tab) != "Wheee!")
-}
-
 fn ride_the_bus(width: Int, height: Int) -> BrowserTab {
   tab = open_game(width: width, height: height)
   tab.press("c")
-  go_on_gold(tab)
+  expect becomes_true(30s, () => tab.count(css(".go.ready")) == 1)
+  jump_to(tab, "bus")
   tab
 }
 

@@ -38,3 +38,15 @@ pub fn jump_to(tab: BrowserTab, landing: Str) {
   tab.press("space")
   expect becomes_true(3s, () => status(tab) != "Wheee!")
 }
+
+// Plays on to the diner's card. A small window is quicker to paint.
+pub fn go_on_gold(tab: BrowserTab) {
+  tab.resize(480, 320)
+  while status(tab) != "The waiter catches you without looking." {
+    expect becomes_true(30s, () => tab.count(css(".go.ready")) == 1)
+    tab.press("space")
+    expect becomes_true(4s, () => status(tab) != "Wheee!")
+  }
+
+  wait(1.2s)
+}

@@ -1,6 +1,6 @@
 // The night orders, played from end to end in the page.
 import test_tabs { BrowserTab, TestColor, becomes_true, css, wait }
-import ./helpers { aim, canvas, open_game, open_street, open_with_progress, status }
+import ./helpers { aim, canvas, go_on_gold, open_game, open_street, open_with_progress, status }
 import ./rules/menu { Order, recipe_for, whole_menu }
 import ./rules/toss { Toss }
 import ./scene { Scene }
@@ -20,18 +20,6 @@ fn tallies(tab: BrowserTab) -> List<Text> {
   lines = tab.texts(css(".streets :is(.tally, .night-tally)"))
   tab.press("escape")
   lines
-}
-
-// A small window is quicker to paint.
-fn go_on_gold(tab: BrowserTab) {
-  tab.resize(480, 320)
-  while status(tab) != "The waiter catches you without looking." {
-    expect becomes_true(30s, () => tab.count(css(".go.ready")) == 1)
-    tab.press("space")
-    expect becomes_true(4s, () => status(tab) != "Wheee!")
-  }
-
-  wait(1.2s)
 }
 
 fn serve_as_the_cook_would(tab: BrowserTab) {

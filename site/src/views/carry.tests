@@ -1,5 +1,5 @@
 import test_tabs { BrowserTab, css, open_blank_tab, role, wait }
-import ../helpers { aim, jump_to, open_game, open_with_progress, status }
+import ../helpers { aim, go_on_gold, jump_to, open_game, open_with_progress, status }
 
 with test_tabs
 
@@ -171,6 +171,39 @@ test "a supper that another tab serves just before a load is kept as well" {
   load(tab, four_suppers_code)
   expect message(tab) == "Loaded 4 suppers."
   expect code(tab) == "supper312xxxxx2" + "x".repeat(98) + "1"
+}
+
+fn open_with_damage(record: Str) -> BrowserTab {
+  open_with_progress(`{"spices":{"bus_stop_lane":3,"night_4":2,"night_5":` + record + `}}`)
+}
+
+test "a damaged record leaves only its own street hungry, and the others outlast a save" {
+  set_time_limit(120s)
+  tab = open_with_damage(each("4", "-1", "1.5", `"two"`, "null"))
+  expect sign(tab) == "Baker’s Hoist"
+  open_panel(tab)
+  expect code(tab) == "supper3" + "x".repeat(10) + "2" + "x".repeat(96)
+  load(tab, "supperxx1" + "x".repeat(105))
+  tab.reload()
+  open_panel(tab)
+  expect code(tab) == "supper3x1" + "x".repeat(8) + "2" + "x".repeat(96)
+  expect tallies_on_leaving(tab) == [
+    "2 of 8 suppers served, with 4 of 24 spices.",
+    "1 of 100 night orders served, with 2 of 300 spices.",
+  ]
+}
+
+test "a street whose record was damaged can be served, and is kept like any other" {
+  set_time_limit(120s)
+  tab = open_with_damage("4")
+  tab.press("s")
+  tab.click("Go to Night Order 5")
+  tab.press("c")
+  go_on_gold(tab)
+  spices = tab.texts(css(".sign p"))[0].replace("5 of 100 · ", "").replace(" of 3 spices", "")
+  tab.reload()
+  open_panel(tab)
+  expect code(tab) == "supper3" + "x".repeat(10) + "2{spices}" + "x".repeat(95)
 }
 
 test "a browser that won't save still takes a code, and gives it back" {
