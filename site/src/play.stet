@@ -21,7 +21,7 @@ const serving_ticks = 50.0
 
 pub type Panel = streets | help
 
-live saved = storage.slot("progress", Progress {})
+live saved = storage.slot("progress", Progress {}, from_text: Progress.from_saved)
 pub live progress = @saved.value
 
 pub var scene = Scene(@progress.first_waiting() else Order.evening(:bus_stop_lane))

@@ -9,6 +9,9 @@ pub type SpiceCount = Int where 0 <= it <= 3
 pub data Progress { spices: Map<Text, SpiceCount> = Map() }
 pub Progress is Json
 
+// Reads what a browser has saved. This is none if that isn't records at all.
+pub fn Progress.from_saved(text: Str) -> Progress? { json.try_decode<Progress>(text) }
+
 // This is none for an order that hasn't been served.
 pub fn Progress.best(self, order: Order) -> SpiceCount? { @spices.get(order.key()) }
 
