@@ -10,7 +10,44 @@ pub data Progress { spices: Map<Text, SpiceCount> = Map() }
 pub Progress is Json
 
 // Reads what a browser has saved. This is none if that isn't records at all.
-pub fn Progress.from_saved(text: Str) -> Progress? { json.try_decode<Progress>(text) }
+pub fn Progress.from_saved(text: Str) -> Progress? {
+  json.try_decode<Progress>(text) else salvage(text)
+}
+
+fn salvage(text: Str) -> Progress? {
+  leniency = json.Options { allow_duplicates: true, keep_deeper_raw: true }
+  saved = json.parse_with(text, leniency) catch _ { return none }
+  members = try saved.at("spices").as_object()
+  sound_records(members.map(member => (Text(member.name), whole_number(member.value))))
+}
+
+fn whole_number(value: json.Node) -> Int? {
+  if value.value() is not :number(_) { return none }
+  value.decimal(Int.min_value(), Int.max_value(), 0) catch _ { return none }
+}
+
+// Each entry is a key, with what's saved under it if that's a whole number.
+fn sound_records(entries: [(Text, Int?)]) -> Progress {
+  // No damaged record costs a street its supper.
+  claim every entry in entries {
+    if entry.1 is some(spices) and 0 <= spices <= 3 {
+      result.spices.get(entry.0) is some(kept) and kept >= spices
+    }
+  }
+
+  // Nor does it give one a supper that it never had.
+  claim every key, kept in result.spices {
+    any entry in entries { entry.0 == key and entry.1 == kept }
+  }
+
+  var progress = Progress {}
+  for (key, number) in entries {
+    spices = SpiceCount.of(number else continue) else continue
+    progress.spices[key] = max(spices, progress.spices.get(key) else 0)
+  }
+
+  progress
+}
 
 // This is none for an order that hasn't been served.
 pub fn Progress.best(self, order: Order) -> SpiceCount? { @spices.get(order.key()) }
