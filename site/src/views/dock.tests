@@ -64,6 +64,29 @@ test "on Grand Parade's tuk-tuk, which is a dead end, the cook's toss is called 
   expect_words_to_fit(tab)
 }
 
+const folds = "An oncoming bicycle folds your jump backward. Once it turns, it helps you on."
+const cuts = "An oncoming bicycle cuts your long jump short. Once it turns, it helps you on."
+
+test "a bicycle is said to fold a toss backward up to reach 21, and to cut a longer one short" {
+  set_time_limit(120s)
+  (title, reach, height, advice) = each(
+    ("Bell Alley", 10, 22, folds),
+    ("Night Order 38", 21, 21, folds),
+    ("Night Order 38", 22, 21, cuts),
+    ("Night Order 9", 23, 12, cuts),
+  )
+  tab = open_street(title)
+  tab.resize(480, 320)
+  set_aim(tab, reach, height)
+  while not status(tab).contains("bicycle") {
+    expect becomes_true(30s, () => tab.count(css(".go.ready")) == 1)
+    tab.press("space")
+    expect becomes_true(4s, () => status(tab) != "Wheee!")
+  }
+
+  expect status(tab) == advice
+}
+
 // These include each side of every size at which the styles change.
 fn expect_words_to_fit(tab: BrowserTab) {
   for width in [320, 390, 479, 480, 599, 600, 699, 700, 999, 1000] {
