@@ -5,7 +5,7 @@ import ./rules/night/owls { owl_for }
 import ./rules/progress { Progress }
 import ./rules/street { Spice }
 import ./rules/toss { Toss }
-import ./rules/traffic { Carrier }
+import ./rules/traffic { Carrier, Tray, cycle }
 import ./scene { Scene }
 
 // What's happening, and what to do about it.
@@ -13,6 +13,11 @@ pub fn situation(scene: Scene) -> Text {
   // A rider is told of a dead end just when they're on one, and their toss is blamed just when it
   // has no sure way across.
   claim judges(result, scene.is_stranded(), scene.is_hopeless())
+
+  // A rider is only told "backward" if their toss can go backward off that tray.
+  claim if scene.game.place is :riding(index) and result.contains("backward") {
+    can_go_backward(scene.game.toss, scene.game.street.trays[index])
+  }
 
   proof hints_blame_nothing(scene.order)
   game = scene.game
@@ -34,6 +39,10 @@ spec fn judges(words: Str, is_stranded: Bool, is_hopeless: Bool) -> Bool {
     and words.contains("your toss is good") == (is_stranded and not is_hopeless)
     and (words.contains("aim again") or words.contains("ask the cook"))
       == (is_stranded and is_hopeless)
+}
+
+spec fn can_go_backward(toss: Toss, tray: Tray) -> Bool {
+  any time in 0..cycle { toss.velocity().x + tray.motion(time).x < 0 }
 }
 
 proof fn hints_blame_nothing(order: Order) { claim judges(introduction(order), false, false) }
