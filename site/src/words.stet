@@ -5,7 +5,7 @@ import ./rules/night/owls { owl_for }
 import ./rules/progress { Progress }
 import ./rules/street { Spice }
 import ./rules/toss { Toss }
-import ./rules/traffic { Carrier, Tray, cycle }
+import ./rules/traffic { Carrier, Tray, cycle, reaches_full_speed }
 import ./scene { Scene }
 
 // What's happening, and what to do about it.
@@ -27,7 +27,7 @@ pub fn situation(scene: Scene) -> Text {
     :in_wok => introduction(scene.order)
     :flying(_) => "Wheee!"
     :riding(index) =>
-      advice(game.street.trays[index].carrier, scene.is_stranded(), scene.is_hopeless())
+      advice(game.street.trays[index], game.toss, scene.is_stranded(), scene.is_hopeless())
     :returning(_, _) => "No harm done. A puff of steam takes you back to the wok."
     :on_plate => "The waiter catches you without looking."
   }
@@ -47,10 +47,12 @@ spec fn can_go_backward(toss: Toss, tray: Tray) -> Bool {
 
 proof fn hints_blame_nothing(order: Order) { claim judges(introduction(order), false, false) }
 
-fn advice(carrier: Carrier, is_stranded: Bool, is_hopeless: Bool) -> Text {
+fn advice(tray: Tray, toss: Toss, is_stranded: Bool, is_hopeless: Bool) -> Text {
   claim judges(result, is_stranded, is_hopeless)
+  claim if result.contains("backward") { can_go_backward(toss, tray) }
 
-  if not is_stranded { return about_riding(carrier) }
+  proof reaches_full_speed(tray)
+  if not is_stranded { return about_riding(tray.carrier, toss) }
   if is_hopeless {
     "This toss has no sure way on from here. Go back to the wok, and aim again or ask the cook."
   } else {
@@ -144,13 +146,21 @@ table name_of(carrier: Carrier) -> Str {
   :hoist     => "hoist"
 }
 
-table about_riding(carrier: Carrier) -> Str {
-  :bystander => "This pot lid stands still, so your jump is just the toss."
-  :tuk_tuk   => "A tuk-tuk nudges your jump along. Go when the dots turn gold."
-  :bicycle   => "An oncoming bicycle folds your jump backward. Once it turns, it helps you on."
-  :bus       => "A bus stretches your jump long. Go when the dots turn gold."
-  :skytrain  => "The skytrain flings you furthest of all. Go before it brakes."
-  :hoist     => "A rising hoist makes your jump soar, and a sinking one flattens it."
+fn about_riding(carrier: Carrier, toss: Toss) -> Str {
+  claim judges(result, false, false)
+  claim result.contains("backward") == (carrier is :bicycle and toss.reach <= 21)
+  claim result.contains("jump short") == (carrier is :bicycle and toss.reach >= 22)
+
+  match carrier {
+    :bystander => "This pot lid stands still, so your jump is just the toss."
+    :tuk_tuk => "A tuk-tuk nudges your jump along. Go when the dots turn gold."
+    :bicycle if toss.velocity().x + carrier.cruise.x < 0 =>
+      "An oncoming bicycle folds your jump backward. Once it turns, it helps you on."
+    :bicycle => "An oncoming bicycle cuts your long jump short. Once it turns, it helps you on."
+    :bus => "A bus stretches your jump long. Go when the dots turn gold."
+    :skytrain => "The skytrain flings you furthest of all. Go before it brakes."
+    :hoist => "A rising hoist makes your jump soar, and a sinking one flattens it."
+  }
 }
 
 table introduction(order: Order) -> Str {

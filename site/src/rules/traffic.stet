@@ -66,6 +66,15 @@ fn Tray.along_route(self, ticks: Int) -> Vector {
   @home.plus(Vector { x: cruise.x * steps / full_speed, y: cruise.y * steps / full_speed })
 }
 
+// However short its lap, a tray has its carrier's full speed at some time in each round.
+pub proof fn reaches_full_speed(tray: Tray) {
+  claim any time in 0..cycle { tray.motion(time).x == tray.carrier.cruise.x }
+
+  cruising = tray.lap - tray.lead + braking
+  prove tray.phase(cruising) == braking and tray.phase(cruising + 1) == braking + 1
+  prove tray.motion(cruising).x == tray.carrier.cruise.x
+}
+
 // A vehicle that was missed is back in sixteen seconds, in the same place and with the same motion.
 pub proof fn comes_round_again(tray: Tray, time: Size, later: Int) {
   require later == time + 16 * ticks_per_second
