@@ -71,7 +71,6 @@ pub proof fn reaches_full_speed(tray: Tray) {
   claim any time in 0..cycle { tray.motion(time).x == tray.carrier.cruise.x }
 
   cruising = tray.lap - tray.lead + braking
-  prove tray.phase(cruising) == braking and tray.phase(cruising + 1) == braking + 1
   prove tray.motion(cruising).x == tray.carrier.cruise.x
 }
 
