@@ -23,13 +23,16 @@ class Tab:
         self.target = self.call("Target.createTarget", url="about:blank")["targetId"]
         self.session = self.call("Target.attachToTarget", targetId=self.target, flatten=True)["sessionId"]
 
-    def call(self, method, **params):
+    def send(self, method, **params):
         self.calls += 1
         request = {"id": self.calls, "method": method, "params": params}
         if self.session and not method.startswith("Browser."):
             request["sessionId"] = self.session
         self.browser.stdin.write(json.dumps(request).encode() + b"\0")
         self.browser.stdin.flush()
+
+    def call(self, method, **params):
+        self.send(method, **params)
         while True:
             while b"\0" not in self.unread:
                 self.unread += self.browser.stdout.read1() or exit("Chromium has gone")
