@@ -1,5 +1,6 @@
 // The panel that carries suppers between browsers. It opens over the list of streets.
 import widgets/dialog
+import ../double_press
 import ../play
 import ../rules/supper_code
 import ../words
@@ -41,7 +42,12 @@ pub view CarryPanel(on.close) {
     }
   }
 
-  <dialog.Dialog class="carry" aria-label="Carry my suppers" on.close={on.close()}>
+  <dialog.Dialog
+    class="carry"
+    aria-label="Carry my suppers"
+    on.close={on.close()}
+    on.pointerdown={double_press.note_down(event)}
+  >
     <div>
       <h2 tabindex="-1" autofocus>"Carry my suppers"</h2>
       <div class="own-code">

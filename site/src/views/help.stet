@@ -1,10 +1,16 @@
 import widgets/dialog
 import widgets/shortcuts
+import ../double_press
 import ../keys
 import ../play
 
 pub view Help() {
-  <dialog.Dialog class="help" aria-label="How to play" on.close={play.close_panel()}>
+  <dialog.Dialog
+    class="help"
+    aria-label="How to play"
+    on.close={play.close_panel()}
+    on.pointerdown={double_press.note_down(event)}
+  >
     <h2 tabindex="-1" autofocus>"How to play"</h2>
     <p>
       "You’re the morning glory, and your plate is across the street. Drag to aim the cook’s toss, "
