@@ -3,6 +3,7 @@
 
 A page test can't set the browser's font size.
 """
+import concurrent.futures
 import json
 import pathlib
 import random
@@ -50,17 +51,16 @@ def judge(tab, size):
 
 
 def check_every_window(tab, scene, windows=WINDOWS):
-    for has_touch in [False, True]:
-        tab.call("Emulation.setTouchEmulationEnabled", enabled=has_touch)
-        for window in windows + [ROOMY]:
-            tab.resize(*window)
-            for size in [16, 20 if window in REPORTED else draw.randint(17, 23), 24]:
-                found, sizes = judge(tab, size)
-                if size == 16:
-                    usual = sizes
-                least = size / 16 if window == ROOMY else 1
-                found += [f"{words} is too small" for words in sizes if sizes[words] < least * usual[words] - 0.01]
-                faults.extend(f"{scene}, {window}, font {size}, touch {has_touch}: {fault}" for fault in found)
+    has_touch = tab.run("matchMedia('(pointer: coarse)').matches")
+    for index, window in enumerate(windows + [ROOMY]):
+        tab.resize(*window)
+        for size in [16, 20 if window in REPORTED else 17 + index % 7, 24]:
+            found, sizes = judge(tab, size)
+            if size == 16:
+                usual = sizes
+            least = size / 16 if window == ROOMY else 1
+            found += [f"{words} is too small" for words in sizes if sizes[words] < least * usual[words] - 0.01]
+            faults.extend(f"{scene}, {window}, font {size}, touch {has_touch}: {fault}" for fault in found)
 
     # A small window is quicker to paint.
     tab.resize(480, 320)
@@ -71,7 +71,7 @@ def choose(tab, street):
     tab.click(f"#go-{street}")
 
 
-with open_tab() as tab:
+def check_every_scene(tab):
     tab.call("Page.enable")
     tab.call("Page.addScriptToEvaluateOnNewDocument",
              source=f"{PLAYER} localStorage.progress = {json.dumps({'spices': ALL_SERVED})!r}")
@@ -110,6 +110,17 @@ with open_tab() as tab:
     tab.click(".carry footer button")
     tab.click("[aria-label='How to play']")
     check_every_window(tab, "the help", REPORTED)
+
+
+def check_device(has_touch):
+    with open_tab() as tab:
+        tab.call("Emulation.setTouchEmulationEnabled", enabled=has_touch)
+        check_every_scene(tab)
+        assert tab.run("matchMedia('(pointer: coarse)').matches") == has_touch
+
+
+with concurrent.futures.ThreadPoolExecutor() as pool:
+    list(pool.map(check_device, [False, True]))
 
 if faults:
     raise SystemExit("\n".join(faults[:40]) + f"\n{len(faults)} faults in all")
