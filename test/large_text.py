@@ -42,6 +42,17 @@ WINDOWS += REPORTED + [(draw.randint(320, 1600), draw.randint(320, 1000)) for _ 
 WINDOWS = [window for window in WINDOWS if max(window) >= 480]
 ROOMY = (1920, 1080)
 
+# The street's height with a mouse, at font sizes 16 and 24, in a window for each shape of the dock.
+STREET_HEIGHTS = {
+    (320, 480): (250, 250),
+    (390, 800): (570, 551),
+    (480, 320): (208, 208),
+    (800, 390): (313, 303),
+    (900, 700): (559, 496),
+    (1024, 700): (603, 485),
+    (1280, 720): (623, 499),
+}
+
 faults = []
 
 
@@ -119,6 +130,19 @@ def check_device(has_touch):
         assert tab.run("matchMedia('(pointer: coarse)').matches") == has_touch
 
 
+def check_street_heights():
+    with open_tab() as tab:
+        tab.visit()
+        for window, heights in STREET_HEIGHTS.items():
+            tab.resize(*window)
+            for size, wanted in zip([16, 24], heights):
+                tab.call("Page.setFontSizes", fontSizes={"standard": size})
+                height = tab.run("document.querySelector('.stage > canvas').clientHeight")
+                if height != wanted:
+                    faults.append(f"{window}, font {size}: the street is {height} tall, and not {wanted}")
+
+
+check_street_heights()
 with concurrent.futures.ThreadPoolExecutor() as pool:
     list(pool.map(check_device, [False, True]))
 
