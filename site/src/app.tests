@@ -1,5 +1,7 @@
 import test_tabs { BrowserTab, becomes_true, css, wait }
-import ./helpers { aim, canvas, forecast, jump_to, open_game, status }
+import ./helpers {
+  aim, canvas, forecast, jump_to, open_game, open_street, status, wait_for_landing,
+}
 import ./keys
 
 with test_tabs
@@ -133,7 +135,7 @@ test "a miss returns to the wok, with the aim as it was" {
 test "a rider jumps as the pointer goes down, before the preview can change" {
   tab = open_game()
   jump_to(tab, "bus")
-  expect becomes_true(30s, () => forecast(tab) == "lands on the plate!")
+  wait_for_landing(tab, "plate!")
   tab.point_at(each(canvas(), css(".go")), 20.0, 20.0)
   tab.pointer_down()
   expect status(tab) == "Wheee!"
@@ -153,7 +155,7 @@ test "a jump waits in the air while the tab is hidden" {
 
 test "a key that's held down doesn't jump again on landing" {
   tab = open_game()
-  expect becomes_true(10s, () => forecast(tab) == "lands on the bus")
+  wait_for_landing(tab, "bus", limit: 10s)
   tab.key_down("space")
   wait(2s)
   tab.key_repeat("space")
@@ -167,7 +169,7 @@ test "no key but an arrow does anything more for being held, whatever happens me
   tab = open_game()
   tab.focus("Toss")
   for landing in ["bus", "plate!"] {
-    expect becomes_true(30s, () => forecast(tab) == "lands on the {landing}")
+    wait_for_landing(tab, landing)
     tab.press("space")
     tab.key_down(key)
     wait(3s)
@@ -193,11 +195,9 @@ test "the controls fit a phone, either way up, and a monitor" {
 
 test "in any window from 320 by 480, either way up, the street has most of the room" {
   set_time_limit(120s)
-  tab = open_game()
 
   // This street opens with the longest words.
-  tab.press("s")
-  tab.click("Go to Bell Alley")
+  tab = open_street("Bell Alley")
 
   // These include each side of every size at which the styles change.
   for width in [320, 479, 480, 599, 600, 699, 700, 999, 1000] {
@@ -217,9 +217,7 @@ test "in any window from 320 by 480, either way up, the street has most of the r
 }
 
 test "a hopeless toss is pointed out, and the cook's own gets under the lanterns" {
-  tab = open_game()
-  tab.press("s")
-  tab.click("Go to Lantern Market")
+  tab = open_street("Lantern Market")
   tab.type("Height", "28")
   jump_to(tab, "tuk-tuk")
   wait(1s)

@@ -1,6 +1,8 @@
 // Two presses in quick succession, of which the first closes a dialog or the diner's card.
 import test_tabs { BrowserTab, becomes_true, css, role, wait }
-import ./helpers { aim, canvas, jump_to, open_game, status }
+import ./helpers {
+  aim, canvas, cross_by_bus, is_gold, jump_to, open_game, sign_caption, sign_title, status,
+}
 
 with test_tabs
 
@@ -41,12 +43,10 @@ fn press_twice(tab: BrowserTab, pointer: Pointer, at: Spot) {
   press(tab, pointer, at)
 }
 
-fn sign(tab: BrowserTab) -> List<Text> { tab.texts(css(".sign > *")) }
-
 fn ride_the_bus(width: Int, height: Int) -> BrowserTab {
   tab = open_game(width: width, height: height)
   tab.press("c")
-  expect becomes_true(30s, () => tab.count(css(".go.ready")) == 1)
+  expect becomes_true(30s, () => is_gold(tab))
   jump_to(tab, "bus")
   tab
 }
@@ -65,7 +65,7 @@ test "a double tap on Close leaves a rider on the bus, and a tap a second later 
   wait(1s)
   close = middle_of(tab, "Close")
   press_twice(tab, :finger, close)
-  expect is_on_the_bus(tab) and sign(tab)[1] == "Street 1 of 8 · 1 of 3 spices"
+  expect is_on_the_bus(tab) and sign_caption(tab) == "Street 1 of 8 · 1 of 3 spices"
   wait(1s)
   press(tab, :finger, close)
   expect status(tab) == "Wheee!"
@@ -91,7 +91,7 @@ test "a double press on a street in the list opens it in the wok, with the aim u
   tab = open_game(width: width, height: height)
   tab.press("s")
   press_twice(tab, pointer, middle_of(tab, "Go to Bell Alley"))
-  expect sign(tab)[0] == "Bell Alley" and is_in_wok(tab) and aim(tab) == ["15", "15"]
+  expect sign_title(tab) == "Bell Alley" and is_in_wok(tab) and aim(tab) == ["15", "15"]
 }
 
 test "a double press on the card leads to the wok, and no further" {
@@ -105,7 +105,7 @@ test "a double press on the card leads to the wok, and no further" {
   jump_to(tab, "plate!")
   wait(2s)
   press_twice(tab, pointer, middle_of(tab, button))
-  expect sign(tab)[0] == title and is_in_wok(tab) and aim(tab) == [reach, rise]
+  expect sign_title(tab) == title and is_in_wok(tab) and aim(tab) == [reach, rise]
 }
 
 // A tap tosses or clicks, and a drag aims or slides.
@@ -139,11 +139,7 @@ type Cover = list | help | carry_panel | card | list_over_card
 
 fn open_with(cover: Cover, width: Int, height: Int) -> BrowserTab {
   tab = open_game(width: 480, height: 320)
-  if cover is :card | :list_over_card {
-    for landing in ["bus", "plate!"] { jump_to(tab, landing) }
-    wait(1.2s)
-  }
-
+  if cover is :card | :list_over_card { cross_by_bus(tab) }
   tab.resize(width, height)
   if cover is not :card {
     tab.press(if cover is :help { "?" } else { "s" })

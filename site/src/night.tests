@@ -1,31 +1,14 @@
 // The night orders, played from end to end in the page.
 import test_tabs { BrowserTab, TestColor, becomes_true, css, wait }
-import ./helpers { aim, canvas, go_on_gold, open_game, open_street, open_with_progress, status }
+import ./helpers {
+  aim, canvas, card_heading, choose, go_on_gold, open_game, open_street, open_with_progress,
+  serve_as_the_cook_would, set_aim, sign_caption, sign_title, status, tallies, wait_for_card,
+}
 import ./rules/menu { Order, recipe_for, whole_menu }
 import ./rules/toss { Toss }
 import ./scene { Scene }
 
 with test_tabs
-
-fn sign(tab: BrowserTab) -> List<Text> { tab.texts(css(".sign > *")) }
-fn heading(tab: BrowserTab) -> Text { tab.texts(css(".served h2")).join("") }
-
-fn choose(tab: BrowserTab, title: Str) {
-  tab.press("s")
-  tab.click("Go to {title}")
-}
-
-fn tallies(tab: BrowserTab) -> List<Text> {
-  tab.press("s")
-  lines = tab.texts(css(".streets :is(.tally, .night-tally)"))
-  tab.press("escape")
-  lines
-}
-
-fn serve_as_the_cook_would(tab: BrowserTab) {
-  tab.press("c")
-  go_on_gold(tab)
-}
 
 fn all_served_but(waiting: [Order]) -> Text {
   served = whole_menu.filter(order => not waiting.has(order))
@@ -35,10 +18,11 @@ fn all_served_but(waiting: [Order]) -> Text {
 test "the first night order opens with a warning and a hint, and the cook's toss serves it" {
   set_time_limit(120s)
   tab = open_game()
-  expect sign(tab)[0] == "Bus Stop Lane"
+  expect sign_title(tab) == "Bus Stop Lane"
   expect tallies(tab)[1] == "0 of 100 night orders served, with 0 of 300 spices."
   choose(tab, "Night Order 1")
-  expect sign(tab) == ["Night Order 1", "1 of 100 · 0 of 3 spices"] and aim(tab) == ["15", "15"]
+  expect sign_title(tab) == "Night Order 1" and sign_caption(tab) == "1 of 100 · 0 of 3 spices"
+  expect aim(tab) == ["15", "15"]
   wait(1s)
   expect status(tab)
     == "This toss has no sure way across. It’s a long toss tonight. Put your shoulder into it."
@@ -46,7 +30,7 @@ test "the first night order opens with a warning and a hint, and the cook's toss
   wait(1s)
   expect status(tab).starts_with("“This toss gets across,”")
   go_on_gold(tab)
-  expect heading(tab) == "Supper is served!"
+  expect card_heading(tab) == "Supper is served!"
   expect tab.texts(css(".thanks cite")) == ["Nurse Mali, on her break"]
 }
 
@@ -54,8 +38,7 @@ test "the first night order opens with a warning and a hint, and the cook's toss
 fn serve_with(spices: Int, tab: BrowserTab, order: Order, toss: Toss) {
   tab.resize(480, 320)
   choose(tab, order.title())
-  tab.type("Reach", "{toss.reach}")
-  tab.type("Height", "{toss.height}")
+  set_aim(tab, toss.reach, toss.height)
   var scene = Scene(order), frames = 0
   scene.aim(toss)
   while scene.game.place is not :on_plate {
@@ -70,8 +53,10 @@ fn serve_with(spices: Int, tab: BrowserTab, order: Order, toss: Toss) {
     }
   }
 
-  wait(100ms * frames + 1.2s)
-  expect sign(tab)[1].ends_with("· {spices} of 3 spices") and heading(tab) == "Supper is served!"
+  wait(100ms * frames)
+  wait_for_card()
+  expect sign_caption(tab).ends_with("· {spices} of 3 spices")
+    and card_heading(tab) == "Supper is served!"
 }
 
 test "each night order keeps its best supper, and the next street is the next that's waiting" {
@@ -85,7 +70,7 @@ test "each night order keeps its best supper, and the next street is the next th
     "0 of 8 suppers served, with 0 of 24 spices.",
     "2 of 100 night orders served, with 4 of 300 spices.",
   ]
-  expect sign(tab)[0] == "Bus Stop Lane"
+  expect sign_title(tab) == "Bus Stop Lane"
   tab.press("s")
   expect tab.texts(css("#best-bus_stop_lane")) == ["Still hungry"]
 
@@ -93,7 +78,7 @@ test "each night order keeps its best supper, and the next street is the next th
   for next in ["Night Order 2", "Night Order 4"] {
     serve_as_the_cook_would(tab)
     tab.click("Next street")
-    expect sign(tab)[0] == next
+    expect sign_title(tab) == next
   }
 }
 
@@ -102,15 +87,15 @@ test "a finished evening that the older game saved opens on the night, and loses
   tab = open_with_progress(
     `{"spices":{"bus_stop_lane":3,"bakers_hoist":3,"bell_alley":3,"rush_hour":2,"lantern_market":3,"skytrain_road":0,"builders_yard":3,"grand_parade":3}}`
   )
-  expect sign(tab)[0] == "Night Order 1"
+  expect sign_title(tab) == "Night Order 1"
   expect tallies(tab)[0] == "8 of 8 suppers served, with 20 of 24 spices."
   choose(tab, "Bell Alley")
   serve_as_the_cook_would(tab)
-  expect heading(tab) == "The evening is served!" and not tab.is_visible("Next street")
+  expect card_heading(tab) == "The evening is served!" and not tab.is_visible("Next street")
   expect tab.is_focused("Night orders")
   expect_card_to_fit(tab)
   tab.click("Night orders")
-  expect sign(tab)[0] == "Night Order 1"
+  expect sign_title(tab) == "Night Order 1"
   expect tallies(tab)[0] == "8 of 8 suppers served, with 20 of 24 spices."
 }
 
@@ -130,17 +115,17 @@ test "the last night order leads back to the evening, and the last of all 108 en
   tab = open_with_progress(all_served_but([:evening(:rush_hour), :night(60)]))
   choose(tab, "Night Order 60")
   serve_as_the_cook_would(tab)
-  expect heading(tab) == "Supper is served!"
+  expect card_heading(tab) == "Supper is served!"
   tab.click("Next street")
-  expect sign(tab)[0] == "Rush Hour"
+  expect sign_title(tab) == "Rush Hour"
   serve_as_the_cook_would(tab)
-  expect heading(tab) == "Everyone has had supper!"
+  expect card_heading(tab) == "Everyone has had supper!"
   expect tab.texts(css(".served .night-tally"))[0].starts_with("100 of 100 night orders served")
   expect_card_to_fit(tab)
   tab.click("Choose a street")
   expect tab.count(css(".night-orders .fed")) == 100
   tab.reload()
-  expect sign(tab)[0] == "Bus Stop Lane"
+  expect sign_title(tab) == "Bus Stop Lane"
 }
 
 test "a night supper that another tab serves meanwhile is kept as well" {

@@ -1,8 +1,10 @@
 // Reads the canvas back, and compares it with what the rules say. Nothing here asks the drawing
 // code where a thing should be.
-import test_tabs { BrowserTab, TestColor, css, wait }
+import test_tabs { BrowserTab, TestColor, wait }
 import ./point { Point }
-import ../helpers { aim, canvas, forecast, open_game, status }
+import ../helpers {
+  aim, canvas, choose, forecast, is_gold, open_game, set_aim, sign_caption, status,
+}
 import ../rules/flight { Ending, Flight }
 import ../rules/game { Game }
 import ../rules/menu { Evening, Order, evening_menu, recipe_for }
@@ -26,10 +28,8 @@ data Visit { tab: BrowserTab, scene: Scene }
 
 fn Visit.new(order: Order, toss: Toss) -> Visit {
   tab = open_game(width: 480, height: 360)
-  tab.press("s")
-  tab.click("Go to {order.title()}")
-  tab.type("Reach", "{toss.reach}")
-  tab.type("Height", "{toss.height}")
+  choose(tab, order.title())
+  set_aim(tab, toss.reach, toss.height)
   var scene = Scene(order)
   scene.aim(toss)
   Visit { tab, scene }
@@ -225,8 +225,7 @@ test "from the wok, a bus, a hoist, the skytrain, a pot lid and a bicycle, the p
     visit.look()
     flight = visit.preview()
     expect flight.arc.velocity == velocity
-    expect forecast(visit.tab) == "lands on the {landing}"
-      and visit.tab.count(css(".go.ready")) == 1
+    expect forecast(visit.tab) == "lands on the {landing}" and is_gold(visit.tab)
     for dot in uncovered_dots(flight) { expect visit.color(dot) == gold }
     expect visit.has_hoop(flight.end(), if flight.ending is :served { 16 } else { 11 })
 
@@ -240,7 +239,7 @@ test "from the wok, a bus, a hoist, the skytrain, a pot lid and a bicycle, the p
 
     visit.wait_until(scene => scene.game.place is not :flying(_))
     expect visit.scene.game.seasoning == promised
-    expect visit.tab.texts(css(".sign p")) == ["Street 8 of 8 · {promised.size} of 3 spices"]
+    expect sign_caption(visit.tab) == "Street 8 of 8 · {promised.size} of 3 spices"
   }
 
   expect visit.scene.game.place == :on_plate and visit.scene.game.seasoning.size == 3
@@ -260,7 +259,7 @@ test "a miss and a bump each have white dots that stop at a cross, and the butto
   visit.ride_until(ending)
   visit.look()
   flight = visit.preview()
-  expect forecast(visit.tab) == words and visit.tab.count(css(".go.ready")) == 0
+  expect forecast(visit.tab) == words and not is_gold(visit.tab)
   for dot in uncovered_dots(flight) { expect visit.color(dot) == cream }
   cross = either_side(flight.end(), 5, depth: 5) + either_side(flight.end(), 5, depth: -5)
   expect visit.colors(cross) == [berry; 4] and not visit.has_hoop(flight.end(), 11)
@@ -279,7 +278,7 @@ test "a landing that gets you nowhere has green dots" {
   var visit = Visit(:evening(:bus_stop_lane), Toss {})
   visit.ride_until(:caught(1))
   visit.look()
-  expect forecast(visit.tab) == "lands on the bus" and visit.tab.count(css(".go.ready")) == 0
+  expect forecast(visit.tab) == "lands on the bus" and not is_gold(visit.tab)
   for dot in uncovered_dots(visit.preview()) { expect visit.color(dot) == jade }
 }
 

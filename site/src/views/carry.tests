@@ -1,5 +1,8 @@
-import test_tabs { BrowserTab, css, open_blank_tab, role, wait }
-import ../helpers { aim, go_on_gold, jump_to, open_game, open_with_progress, status }
+import test_tabs { BrowserTab, css, role, wait }
+import ../helpers {
+  aim, card_heading, choose, cross_by_bus, jump_to, listed_tallies, open_game, open_with_progress,
+  serve_as_the_cook_would, sign_caption, sign_title, status, wait_for_card,
+}
 
 with test_tabs
 
@@ -26,8 +29,6 @@ fn open_panel(tab: BrowserTab) {
   tab.click(carry_button())
 }
 
-fn sign(tab: BrowserTab) -> Text { tab.texts(css(".sign h2")).join("") }
-
 fn load(tab: BrowserTab, text: Str) {
   tab.type(box, "")
   tab.paste(box, text)
@@ -37,7 +38,7 @@ fn load(tab: BrowserTab, text: Str) {
 // Goes from the panel to the list, and then back to the street.
 fn tallies_on_leaving(tab: BrowserTab) -> List<Text> {
   tab.click("Back")
-  lines = tab.texts(css(".streets :is(.tally, .night-tally)"))
+  lines = listed_tallies(tab)
   tab.click("Close")
   lines
 }
@@ -114,11 +115,11 @@ test "a code that's loaded in a new browser gives the same list, tallies and cod
   phone.click("Back")
   expect phone.texts(css(".streets > div")) == list
   phone.click(carry_button())
-  expect tallies_on_leaving(phone) == four_suppers_tallies and sign(phone) == "Bus Stop Lane"
+  expect tallies_on_leaving(phone) == four_suppers_tallies and sign_title(phone) == "Bus Stop Lane"
 
   phone.reload()
   open_panel(phone)
-  expect tallies_on_leaving(phone) == four_suppers_tallies and sign(phone) == "Baker’s Hoist"
+  expect tallies_on_leaving(phone) == four_suppers_tallies and sign_title(phone) == "Baker’s Hoist"
 }
 
 test "Enter loads a code that has picked up capitals, spaces and a line break" {
@@ -180,7 +181,7 @@ fn open_with_damage(record: Str) -> BrowserTab {
 test "a damaged record leaves only its own street hungry, and the others outlast a save" {
   set_time_limit(120s)
   tab = open_with_damage(each("4", "-1", "1.5", `"two"`, "null"))
-  expect sign(tab) == "Baker’s Hoist"
+  expect sign_title(tab) == "Baker’s Hoist"
   open_panel(tab)
   expect code(tab) == "supper3" + "x".repeat(10) + "2" + "x".repeat(96)
   load(tab, "supperxx1" + "x".repeat(105))
@@ -196,11 +197,9 @@ test "a damaged record leaves only its own street hungry, and the others outlast
 test "a street whose record was damaged can be served, and is kept like any other" {
   set_time_limit(120s)
   tab = open_with_damage("4")
-  tab.press("s")
-  tab.click("Go to Night Order 5")
-  tab.press("c")
-  go_on_gold(tab)
-  spices = tab.texts(css(".sign p"))[0].replace("5 of 100 · ", "").replace(" of 3 spices", "")
+  choose(tab, "Night Order 5")
+  serve_as_the_cook_would(tab)
+  spices = sign_caption(tab).replace("5 of 100 · ", "").replace(" of 3 spices", "")
   tab.reload()
   open_panel(tab)
   expect code(tab) == "supper3" + "x".repeat(10) + "2{spices}" + "x".repeat(95)
@@ -227,11 +226,11 @@ test "loading leaves a rider where they are, and the card then knows that everyo
     "8 of 8 suppers served, with 24 of 24 spices.",
     "100 of 100 night orders served, with 300 of 300 spices.",
   ]
-  expect sign(tab) == "Bus Stop Lane" and status(tab).starts_with("A bus stretches")
+  expect sign_title(tab) == "Bus Stop Lane" and status(tab).starts_with("A bus stretches")
   expect aim(tab) == ["16", "22"]
   jump_to(tab, "plate!")
-  wait(1.2s)
-  expect tab.texts(css(".served h2")) == ["Everyone has had supper!"]
+  wait_for_card()
+  expect card_heading(tab) == "Everyone has had supper!"
 }
 
 test "a card that's already showing follows a load, and Space still leads on from it" {
@@ -241,27 +240,15 @@ test "a card that's already showing follows a load, and Space still leads on fro
     (108, "Everyone has had supper!", "Choose a street", "Tonight’s orders"),
   )
   tab = open_game()
-  jump_to(tab, "bus")
-  jump_to(tab, "plate!")
-  wait(1.2s)
+  cross_by_bus(tab)
   tab.press("s")
   tab.click(carry_button())
   load(tab, "supper" + "0".repeat(served) + "x".repeat(108 - served))
   tab.press("escape")
   tab.press("escape")
-  expect tab.texts(css(".served h2")) == [heading] and tab.is_focused(onward)
+  expect card_heading(tab) == heading and tab.is_focused(onward)
   tab.press("space")
   expect tab.is_visible(role(:heading, lands_on))
-}
-
-// A touch screen gets bigger words and buttons.
-fn open_phone(width: Int, height: Int, has_touch: Bool) -> BrowserTab {
-  tab = open_blank_tab()
-  if has_touch { tab.add_touch_screen() }
-  tab.resize(width, height)
-  tab.set_frame_rate(10)
-  tab.visit("/")
-  tab
 }
 
 fn expect_panel_to_fit(tab: BrowserTab, width: Int, height: Int) {
@@ -285,7 +272,7 @@ fn expect_panel_to_fit(tab: BrowserTab, width: Int, height: Int) {
 test "on the smallest phone, the whole panel shows, and a code can be typed into it key by key" {
   set_time_limit(120s)
   (width, height) = each((320, 480), (480, 320))
-  tab = open_phone(width, height, each(true, false))
+  tab = open_game(width: width, height: height, has_touch: each(true, false))
   tab.tap("Streets")
   (carry, close) = (tab.bounding_box(carry_button()), tab.bounding_box("Close"))
   expect carry.y == close.y and carry.x >= tab.bounding_box(css(".streets footer")).x

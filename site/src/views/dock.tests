@@ -1,5 +1,8 @@
-import test_tabs { BrowserTab, becomes_true, css, wait }
-import ../helpers { canvas, forecast, jump_to, open_game, open_street, status }
+import test_tabs { BrowserTab, css, wait }
+import ../helpers {
+  canvas, go_on_gold_until, is_gold, jump_to, open_game, open_street, set_aim, status,
+  wait_for_landing,
+}
 
 with test_tabs
 
@@ -13,14 +16,9 @@ const bad_toss =
 const bell_hint =
   "Ride under the lanterns, and come at the plate backward. A short, tall toss folds best."
 
-fn set_aim(tab: BrowserTab, reach: Int, height: Int) {
-  tab.type("Reach", "{reach}")
-  tab.type("Height", "{height}")
-}
-
 fn is_gold_for(tab: BrowserTab, landing: Str) -> Bool {
-  expect becomes_true(30s, () => forecast(tab) == "lands on the {landing}")
-  tab.count(css(".go.ready")) == 1
+  wait_for_landing(tab, landing)
+  is_gold(tab)
 }
 
 test "the wok warns of Bell Alley's first toss above the hint, until you ask the cook" {
@@ -76,14 +74,8 @@ test "a bicycle is said to fold a toss backward up to reach 21, and to cut a lon
     ("Night Order 9", 23, 12, cuts),
   )
   tab = open_street(title)
-  tab.resize(480, 320)
   set_aim(tab, reach, height)
-  while not status(tab).contains("bicycle") {
-    expect becomes_true(30s, () => tab.count(css(".go.ready")) == 1)
-    tab.press("space")
-    expect becomes_true(4s, () => status(tab) != "Wheee!")
-  }
-
+  go_on_gold_until(tab, "bicycle")
   expect status(tab) == advice
 }
 
@@ -117,7 +109,7 @@ test "the button's longest words fit inside it, even on the smallest phone" {
   tab = open_street("Grand Parade")
   tab.click("Ask the cook")
   for landing in ["bus", "hoist"] { jump_to(tab, landing) }
-  expect becomes_true(30s, () => forecast(tab) == "lands on the skytrain")
+  wait_for_landing(tab, "skytrain")
   for (width, height) in [(320, 480), (360, 640), (480, 320), (600, 480)] {
     tab.resize(width, height)
     expect tab.bounding_box(css("#forecast")).width <= tab.bounding_box(css(".go")).width - 4.0

@@ -1,14 +1,12 @@
-import test_tabs { BrowserTab, TestColor, becomes_true, css, wait }
-import ../helpers { aim, forecast, jump_to, open_game, open_street, open_with_progress, status }
+import test_tabs { BrowserTab, TestColor, css, wait }
+import ../helpers {
+  aim, card_heading, choose, cross_by_bus, jump_to, listed_tallies, open_game, open_street,
+  open_with_progress, set_aim, sign_caption, sign_title, status, tallies, wait_for_card,
+  wait_for_landing,
+}
 import ../rules/menu { Evening }
 
 with test_tabs
-
-fn cross_by_bus(tab: BrowserTab) {
-  jump_to(tab, "bus")
-  jump_to(tab, "plate!")
-  wait(1.2s)
-}
 
 // A place in the card's picture, which is 180 wide, and the color of what may be there.
 const dish_marks: List<(Text, F64, F64, TestColor)> = [
@@ -29,12 +27,11 @@ fn in_dish(tab: BrowserTab) -> List<Text> {
 test "the card shows the dish with just the spices that were gathered, and no stars" {
   set_time_limit(120s)
   (reach, height, words, shown) = each(
-    ("20", "3", "Morning glory, perfectly plain.", "morning glory"),
-    ("19", "16", "Morning glory with garlic.", "morning glory, garlic"),
+    (20, 3, "Morning glory, perfectly plain.", "morning glory"),
+    (19, 16, "Morning glory with garlic.", "morning glory, garlic"),
   )
   tab = open_game()
-  tab.type("Reach", reach)
-  tab.type("Height", height)
+  set_aim(tab, reach, height)
   cross_by_bus(tab)
   for (wide, tall) in [(320, 480), (480, 320), (800, 560)] {
     tab.resize(wide, tall)
@@ -45,32 +42,30 @@ test "the card shows the dish with just the spices that were gathered, and no st
 
 test "a supper is described, remembered, and followed by the next street" {
   tab = open_game()
-  tab.type("Reach", "16")
-  tab.type("Height", "22")
+  set_aim(tab, 16, 22)
   jump_to(tab, "bus")
-  expect tab.texts(css(".sign p")) == ["Street 1 of 8 · 1 of 3 spices"]
+  expect sign_caption(tab) == "Street 1 of 8 · 1 of 3 spices"
 
   // The first chance to reach the plate comes down short of the lime, so this waits a moment more.
-  expect becomes_true(30s, () => forecast(tab) == "lands on the plate!")
+  wait_for_landing(tab, "plate!")
   wait(400ms)
   jump_to(tab, "plate!")
-  wait(1.2s)
+  wait_for_card()
   expect tab.texts(css(".dish")) == ["Morning glory with garlic, chilli and lime. Perfect!"]
   expect in_dish(tab) == ["morning glory", "garlic", "chilli", "lime"]
   tab.press("space")
-  expect tab.texts(css(".sign > *")) == ["Baker’s Hoist", "Street 2 of 8 · 0 of 3 spices"]
+  expect sign_title(tab) == "Baker’s Hoist" and sign_caption(tab) == "Street 2 of 8 · 0 of 3 spices"
   expect tab.is_visible("Toss")
 
   tab.reload()
-  expect tab.texts(css(".sign h2")) == ["Baker’s Hoist"]
-  tab.click("Streets")
-  expect tab.texts(css(".tally")) == ["1 of 8 suppers served, with 3 of 24 spices."]
+  expect sign_title(tab) == "Baker’s Hoist"
+  expect tallies(tab)[0] == "1 of 8 suppers served, with 3 of 24 spices."
 }
 
 test "a Space that's still down from the last jump doesn't dismiss the diner's card" {
   tab = open_game()
   jump_to(tab, "bus")
-  expect becomes_true(30s, () => forecast(tab) == "lands on the plate!")
+  wait_for_landing(tab, "plate!")
   tab.key_down("space")
   wait(3s)
   tab.key_repeat("space")
@@ -81,48 +76,44 @@ test "a Space that's still down from the last jump doesn't dismiss the diner's c
   tab.key_down("space")
   tab.key_repeat("space")
   tab.key_up("space")
-  expect tab.texts(css(".sign h2")) == ["Baker’s Hoist"]
+  expect sign_title(tab) == "Baker’s Hoist"
 }
 
 test "cooking again keeps the aim, and a plainer supper keeps the record" {
   tab = open_with_progress(`{"spices": {"bus_stop_lane": 2, "bell_alley": 0, "rush_hour": 3}}`)
-  tab.press("s")
-  tab.click("Go to Bus Stop Lane")
-  tab.type("Reach", "20")
-  tab.type("Height", "3")
+  choose(tab, "Bus Stop Lane")
+  set_aim(tab, 20, 3)
   cross_by_bus(tab)
   expect tab.texts(css(".dish")) == ["Morning glory, perfectly plain."]
   tab.click("Cook it again")
   expect aim(tab) == ["20", "3"] and tab.is_visible("Toss")
 
   tab.click("Streets")
-  expect tab.texts(css(".tally")) == ["3 of 8 suppers served, with 5 of 24 spices."]
+  expect listed_tallies(tab)[0] == "3 of 8 suppers served, with 5 of 24 spices."
   expect tab.texts(css(".orders button > span"))[..4]
     == ["Served, 2 of 3", "Still hungry", "Served, 0 of 3", "Served, 3 of 3"]
 }
 
 test "the page opens at the first street that's waiting, even if a later one has been served" {
   tab = open_with_progress(`{"spices": {"bus_stop_lane": 0, "bell_alley": 3}}`)
-  expect tab.texts(css(".sign h2")) == ["Baker’s Hoist"]
+  expect sign_title(tab) == "Baker’s Hoist"
 }
 
 test "a supper that another tab serves during a jump is kept as well" {
   tab = open_game()
-  tab.type("Reach", "20")
-  tab.type("Height", "3")
+  set_aim(tab, 20, 3)
   jump_to(tab, "bus")
-  expect becomes_true(30s, () => forecast(tab) == "lands on the plate!")
+  wait_for_landing(tab, "plate!")
   tab.press("space")
   tab.store(:local, "progress", `{"spices": {"bell_alley": 2}}`, is_heard: each(true, false))
   wait(3s)
   tab.reload()
-  tab.click("Streets")
-  expect tab.texts(css(".tally")) == ["2 of 8 suppers served, with 2 of 24 spices."]
+  expect tallies(tab)[0] == "2 of 8 suppers served, with 2 of 24 spices."
 }
 
 test "progress that can't be read starts the evening afresh" {
   tab = open_with_progress(each("nonsense", `{"spices": {"bus_stop_lane": 9}}`))
-  expect tab.texts(css(".sign h2")) == ["Bus Stop Lane"]
+  expect sign_title(tab) == "Bus Stop Lane"
 }
 
 test "the game goes on when the browser won't save" {
@@ -151,7 +142,7 @@ test "the evening ends with its last supper, even if that's on a street that was
   later = Evening.all[1..].map(order => "\"{order.name}\": 1").join(", ")
   tab = open_with_progress(`{"spices": {` + later + `}}`)
   cross_by_bus(tab)
-  expect tab.texts(css(".served h2")) == ["The evening is served!"]
+  expect card_heading(tab) == "The evening is served!"
   expect tab.texts(css(".tally")) == ["8 of 8 suppers served, with 7 of 24 spices."]
 }
 
@@ -159,18 +150,17 @@ test "the last street takes every kind of jump, and ends the evening" {
   set_time_limit(180s)
   earlier = Evening.all[..7].map(order => "\"{order.name}\": 1").join(", ")
   tab = open_with_progress(`{"spices": {` + earlier + `, "grand_parade": 3}}`)
-  tab.press("s")
-  tab.click("Go to Grand Parade")
+  choose(tab, "Grand Parade")
   tab.press("c")
   for landing in ["bus", "hoist", "skytrain", "pot lid", "bicycle", "plate!"] {
     jump_to(tab, landing)
   }
 
-  wait(1.2s)
+  wait_for_card()
   expect tab.is_visible("The evening is served!")
   expect tab.texts(css(".tally")) == ["8 of 8 suppers served, with 10 of 24 spices."]
   tab.click("Night orders")
-  expect tab.texts(css(".sign h2")) == ["Night Order 1"]
+  expect sign_title(tab) == "Night Order 1"
   tab.click("Streets")
   expect tab.count(css(".orders .won")) == 10
 }
@@ -180,7 +170,7 @@ test "the list shows all hundred night orders under the eight streets, each with
     `{"spices": {"bell_alley": 2, "night_2": 0, "night_3": 3, "night_100": 1}}`
   )
   tab.click("Streets")
-  expect tab.texts(css(".tally, .night-tally")) == [
+  expect listed_tallies(tab) == [
     "1 of 8 suppers served, with 2 of 24 spices.",
     "3 of 100 night orders served, with 4 of 300 spices.",
   ]
@@ -204,7 +194,7 @@ test "on the smallest phone, order 100 can be chosen by finger or by keys" {
   expect 0.0 <= tile.y and tile.y + tile.height <= F64(height) and tile.x + tile.width <= F64(width)
   expect min(tile.width, tile.height) >= 40.0 and not tile.overlaps(tab.bounding_box("Close"))
   if by_finger { tab.tap("Go to Night Order 100") } else { tab.press("enter") }
-  expect tab.texts(css(".sign > *")) == ["Night Order 100", "100 of 100 · 0 of 3 spices"]
+  expect sign_title(tab) == "Night Order 100" and sign_caption(tab) == "100 of 100 · 0 of 3 spices"
 }
 
 test "the list opens at the night order that's being played, and the arrows move through it" {

@@ -1,5 +1,5 @@
 import test_tabs { BrowserTab, TestColor, becomes_true, wait }
-import ../helpers { canvas, forecast, jump_to, open_game }
+import ../helpers { canvas, choose, forecast, jump_to, open_game, set_aim, wait_for_landing }
 
 with test_tabs
 
@@ -18,8 +18,7 @@ test "the dots lie on the toss's arc, and turn gold when it will land" {
   // This toss leaves (190, 215) at (2, 6.4) pixels a tick. These are its points at 20, 40 and 60.
   dots = [(230.0, 311.0), (270.0, 343.0), (310.0, 311.0)]
   expect dots.all(((x, y)) => not [cream, gold].has(color_in_street(tab, x, y)))
-  tab.type("Reach", "16")
-  tab.type("Height", "10")
+  set_aim(tab, 16, 10)
   wait(100ms)
   for (outlook, color) in [("misses", cream), ("lands on the bus", gold)] {
     expect becomes_true(10s, () => forecast(tab) == outlook)
@@ -32,12 +31,11 @@ test "far from the wok, the dots from a still pot lid show the same toss again" 
 
   // Lantern Market is 2,220 pixels long, so this window shows all of it at half size.
   tab = open_game(width: 1110, height: 540)
-  tab.press("s")
-  tab.click("Go to Lantern Market")
+  choose(tab, "Lantern Market")
   tab.click("See the whole street")
   tab.click("Ask the cook")
   for landing in ["tuk-tuk", "bus", "pot lid"] { jump_to(tab, landing) }
-  expect becomes_true(10s, () => forecast(tab) == "lands on the tuk-tuk")
+  wait_for_landing(tab, "tuk-tuk", limit: 10s)
 
   // The lid is at (1300, 190), and the cook's toss is (2.4, 6.16) pixels a tick.
   for (x, y) in [(1348.0, 281.2), (1396.0, 308.4), (1444.0, 271.6)] {
