@@ -7,6 +7,7 @@ import concurrent.futures
 import json
 import pathlib
 import random
+import re
 
 from chromium import open_tab
 
@@ -33,11 +34,11 @@ ALL_SERVED = {key: 3 for key in EVENING.split() + [f"night_{number}" for number 
 
 REPORTED = [(1000, 700), (1024, 700), (1200, 700), (800, 390), (480, 320), (320, 480)]
 
-# Each side of every size at which the styles change, and some others.
+# The page tests use these too.
+SIZES = json.loads(pathlib.Path(__file__).with_name("windows.json").read_text())
+
 draw = random.Random(1)
-WINDOWS = [(width, height)
-           for width in [320, 359, 360, 479, 480, 599, 600, 699, 700, 999, 1000, 1499, 1500]
-           for height in [320, 479, 480, 639, 640, 1000]]
+WINDOWS = [(width, height) for width in SIZES["widths"] for height in SIZES["heights"]]
 WINDOWS += REPORTED + [(draw.randint(320, 1600), draw.randint(320, 1000)) for _ in range(30)]
 WINDOWS = [window for window in WINDOWS if max(window) >= 480]
 ROOMY = (1920, 1080)
@@ -130,6 +131,20 @@ def check_device(has_touch):
         assert tab.run("matchMedia('(pointer: coarse)').matches") == has_touch
 
 
+def check_windows_cover_the_styles():
+    """windows.json has to have each side of every size in a media query, at font sizes 16 and 24."""
+    styles = (pathlib.Path(__file__).parent.parent / "site/style.css").read_text()
+    conditions = re.findall(r"\([^()]*\)", " ".join(re.findall(r"@media[^{]*", styles)))
+    edges = {("widths" if "width" in condition else "heights", round(float(number) * pixels))
+             for condition in conditions
+             for number, unit in re.findall(r"([\d.]+)(px|r?em)", condition)
+             for pixels in ([1] if unit == "px" else [16, 24])}
+    assert ("widths", 600) in edges, "the media queries weren't found"
+    for side, edge in sorted(edges):
+        if not {edge - 1, edge} <= set(SIZES[side]):
+            faults.append(f"the {side} in windows.json need {edge - 1} and {edge}")
+
+
 def check_street_heights():
     with open_tab() as tab:
         tab.visit()
@@ -142,6 +157,7 @@ def check_street_heights():
                     faults.append(f"{window}, font {size}: the street is {height} tall, and not {wanted}")
 
 
+check_windows_cover_the_styles()
 check_street_heights()
 with concurrent.futures.ThreadPoolExecutor() as pool:
     list(pool.map(check_device, [False, True]))

@@ -3,6 +3,7 @@ import ./helpers {
   aim, canvas, forecast, jump_to, open_game, open_street, status, wait_for_landing,
 }
 import ./keys
+import ./windows { every_window }
 
 with test_tabs
 
@@ -194,24 +195,19 @@ test "the controls fit a phone, either way up, and a monitor" {
 }
 
 test "in any window from 320 by 480, either way up, the street has most of the room" {
-  set_time_limit(120s)
+  set_time_limit(5m)
 
   // This street opens with the longest words.
   tab = open_street("Bell Alley")
-
-  // These include each side of every size at which the styles change.
-  for width in [320, 479, 480, 599, 600, 699, 700, 999, 1000] {
-    for height in [320, 479, 480, 900] {
-      if max(width, height) < 480 { continue }
-      tab.resize(width, height)
-      street = tab.bounding_box(canvas())
-      expect street.height > F64(height) / 2.0
-      expect not tab.overflows_horizontally(css("html, .dock :is(label, button)"))
-      controls = tab.bounding_boxes(css(".dock :is(p, label, button)"))
-      for box in controls {
-        expect street.height <= box.y and box.y + box.height <= F64(height)
-        expect controls.count(other => other.overlaps(box)) == 1
-      }
+  for (width, height) in every_window() {
+    tab.resize(width, height)
+    street = tab.bounding_box(canvas())
+    expect street.height > F64(height) / 2.0
+    expect not tab.overflows_horizontally(css("html, .dock :is(label, button)"))
+    controls = tab.bounding_boxes(css(".dock :is(p, label, button)"))
+    for box in controls {
+      expect street.height <= box.y and box.y + box.height <= F64(height)
+      expect controls.count(other => other.overlaps(box)) == 1
     }
   }
 }

@@ -1,6 +1,7 @@
 // Reads the canvas back, and compares it with what the rules say. Nothing here asks the drawing
 // code where a thing should be.
 import test_tabs { BrowserTab, TestColor, wait }
+import ./colors { berry, chilli_red, cream, gold, ink, jade, lime_green, steel, stem_green }
 import ./point { Point }
 import ../helpers {
   aim, canvas, choose, forecast, is_gold, open_game, set_aim, sign_caption, status,
@@ -14,14 +15,6 @@ import ../rules/toss { Toss }
 import ../rules/traffic { Tray }
 
 with test_tabs
-
-const berry = TestColor { r: 224, g: 92, b: 120, a: 255 }
-const cream = TestColor { r: 255, g: 249, b: 233, a: 255 }
-const gold = TestColor { r: 247, g: 193, b: 66, a: 255 }
-const ink = TestColor { r: 44, g: 53, b: 71, a: 255 }
-const jade = TestColor { r: 63, g: 174, b: 146, a: 255 }
-const stem_green = TestColor { r: 134, g: 209, b: 90, a: 255 }
-const steel = TestColor { r: 220, g: 230, b: 232, a: 255 }
 
 // A test can't see the page's own game, so it plays a second one in step with it.
 data Visit { tab: BrowserTab, scene: Scene }
@@ -107,8 +100,8 @@ fn glaze_of(tray: Tray) -> TestColor {
 // A place on each spice, from its middle, and the color there.
 table mark_of(spice: Spice) -> (Vector, TestColor) {
   :garlic => (pixels(0, -3), cream)
-  :chilli => (pixels(2, 0), TestColor { r: 229, g: 62, b: 68, a: 255 })
-  :lime   => (pixels(0, 8), TestColor { r: 181, g: 217, b: 119, a: 255 })
+  :chilli => (pixels(2, 0), chilli_red)
+  :lime   => (pixels(0, 8), lime_green)
 }
 
 // Trays pass in front of one another now and then.

@@ -1,15 +1,9 @@
 import ./flight { Arc, follow }
 import ./game { Game }
-import ./helpers { likely_toss }
+import ./helpers { likely_toss, survey_of }
 import ./menu { Evening, Order, evening_menu, recipe_for }
 import ./space { pixels }
 import ./traffic { Tray }
-
-fn survey_of(street: Street, toss: Toss) -> Survey {
-  var survey = Survey(street, toss)
-  while not survey.is_complete() { survey.extend() }
-  survey
-}
 
 test "only the trays in step with the toss have a way to the plate" {
   // This toss covers 160 pixels, so it lands on the plate from 510, and between trays from 250.

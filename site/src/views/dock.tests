@@ -3,6 +3,7 @@ import ../helpers {
   canvas, go_on_gold_until, is_gold, jump_to, open_game, open_street, set_aim, status,
   wait_for_landing,
 }
+import ../windows { every_window }
 
 with test_tabs
 
@@ -50,7 +51,7 @@ test "the wok warns of a toss that needs a fluke or lands nowhere, and never of 
 }
 
 test "on Grand Parade's tuk-tuk, which is a dead end, the cook's toss is called good" {
-  set_time_limit(120s)
+  set_time_limit(5m)
   tab = open_street("Grand Parade")
   tab.click("Ask the cook")
   wait(1s)
@@ -79,24 +80,20 @@ test "a bicycle is said to fold a toss backward up to reach 21, and to cut a lon
   expect status(tab) == advice
 }
 
-// These include each side of every size at which the styles change.
 fn expect_words_to_fit(tab: BrowserTab) {
-  for width in [320, 390, 479, 480, 599, 600, 699, 700, 999, 1000] {
-    for height in [320, 479, 480] {
-      if max(width, height) < 480 { continue }
-      tab.resize(width, height)
-      others = tab.bounding_boxes(css(".dock :is(label, button)")) + [tab.bounding_box(canvas())]
-      for box in tab.bounding_boxes(css(".dock p > *")) {
-        expect 0.0 <= box.x and box.x + box.width <= F64(width)
-        expect box.y + box.height <= F64(height)
-        expect not others.any(other => other.overlaps(box))
-      }
+  for (width, height) in every_window() {
+    tab.resize(width, height)
+    others = tab.bounding_boxes(css(".dock :is(label, button)")) + [tab.bounding_box(canvas())]
+    for box in tab.bounding_boxes(css(".dock p > *")) {
+      expect 0.0 <= box.x and box.x + box.width <= F64(width)
+      expect box.y + box.height <= F64(height)
+      expect not others.any(other => other.overlaps(box))
     }
   }
 }
 
 test "the warning and the longest hint fit together in any window" {
-  set_time_limit(120s)
+  set_time_limit(5m)
   tab = open_street("Bell Alley")
   set_aim(tab, 1, 1)
   wait(1s)

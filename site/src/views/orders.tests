@@ -1,4 +1,5 @@
 import test_tabs { BrowserTab, TestColor, css, wait }
+import ../art/colors { chilli_red, cream, lime_green, stem_green }
 import ../helpers {
   aim, card_heading, choose, cross_by_bus, jump_to, listed_tallies, open_game, open_street,
   open_with_progress, set_aim, sign_caption, sign_title, status, tallies, wait_for_card,
@@ -10,10 +11,10 @@ with test_tabs
 
 // A place in the card's picture, which is 180 wide, and the color of what may be there.
 const dish_marks: List<(Text, F64, F64, TestColor)> = [
-  ("morning glory", 90.0, 49.0, TestColor { r: 134, g: 209, b: 90, a: 255 }),
-  ("garlic", 42.0, 51.0, TestColor { r: 255, g: 249, b: 233, a: 255 }),
-  ("chilli", 140.0, 52.0, TestColor { r: 229, g: 62, b: 68, a: 255 }),
-  ("lime", 114.0, 60.0, TestColor { r: 181, g: 217, b: 119, a: 255 }),
+  ("morning glory", 90.0, 49.0, stem_green),
+  ("garlic", 42.0, 51.0, cream),
+  ("chilli", 140.0, 52.0, chilli_red),
+  ("lime", 114.0, 60.0, lime_green),
 ]
 
 fn in_dish(tab: BrowserTab) -> List<Text> {

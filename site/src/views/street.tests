@@ -1,10 +1,8 @@
 import test_tabs { BrowserTab, TestColor, becomes_true, wait }
+import ../art/colors { cream, gold }
 import ../helpers { canvas, choose, forecast, jump_to, open_game, set_aim, wait_for_landing }
 
 with test_tabs
-
-const cream = TestColor { r: 255, g: 249, b: 233, a: 255 }
-const gold = TestColor { r: 247, g: 193, b: 66, a: 255 }
 
 // In a tall window that's 760 wide, the street is drawn at full size, from the bottom left corner.
 fn color_in_street(tab: BrowserTab, x: F64, y: F64) -> TestColor {

@@ -1,3 +1,4 @@
+import ../helpers { survey_of }
 import ../space { pixels }
 
 fn first_draft_with(number: Number, flaw: Flaw?) -> Draft {
@@ -26,7 +27,5 @@ test "a sound draft is spoiled by a spice out of reach, no lanterns, or a jump t
 
 test "a draft that the untouched toss crosses is turned down" {
   set_time_limit(120s)
-  var survey = Survey(first_draft_with(2, :needs_no_aim).street, Toss {})
-  while not survey.is_complete() { survey.extend() }
-  expect not survey.is_dead_end(:wok)
+  expect not survey_of(first_draft_with(2, :needs_no_aim).street, Toss {}).is_dead_end(:wok)
 }

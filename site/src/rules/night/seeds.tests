@@ -5,17 +5,11 @@ import sha256
 import ./inspection { flaw_in }
 import ../flight { Flight }
 import ../game { Game }
+import ../helpers { survey_of }
 import ../hop { Start }
-import ../street { Street }
-import ../survey { Survey, has_sure_way }
+import ../survey { has_sure_way }
 import ../toss { Toss }
 import ../traffic { Carrier }
-
-fn survey_of(street: Street, toss: Toss) -> Survey {
-  var survey = Survey(street, toss)
-  while not survey.is_complete() { survey.extend() }
-  survey
-}
 
 fn after_going_at(time: Int, take game: Game) -> Game {
   expect game.time <= time
