@@ -1,7 +1,8 @@
 import test_tabs { BrowserTab, css, role, wait }
+import ./carry_steps { box, carry_button, code, load, message, open_panel, tallies_on_leaving }
 import ../helpers {
-  aim, card_heading, choose, cross_by_bus, jump_to, listed_tallies, open_game, open_with_progress,
-  serve_as_the_cook_would, sign_caption, sign_title, status, wait_for_card,
+  aim, card_heading, cross_by_bus, jump_to, open_game, open_with_progress, sign_title, status,
+  wait_for_card,
 }
 
 with test_tabs
@@ -17,31 +18,6 @@ const four_suppers_tallies: List<Text> = [
   "2 of 8 suppers served, with 3 of 24 spices.",
   "2 of 100 night orders served, with 3 of 300 spices.",
 ]
-
-const box = "Code from another browser"
-
-fn carry_button() -> Text { role(:button, "Carry my suppers") }
-fn code(tab: BrowserTab) -> Text { tab.value(css("#own-code")) }
-fn message(tab: BrowserTab) -> Text { tab.texts(css(".carry [role=status]")).join("") }
-
-fn open_panel(tab: BrowserTab) {
-  tab.click("Streets")
-  tab.click(carry_button())
-}
-
-fn load(tab: BrowserTab, text: Str) {
-  tab.type(box, "")
-  tab.paste(box, text)
-  tab.click("Load")
-}
-
-// Goes from the panel to the list, and then back to the street.
-fn tallies_on_leaving(tab: BrowserTab) -> List<Text> {
-  tab.click("Back")
-  lines = listed_tallies(tab)
-  tab.click("Close")
-  lines
-}
 
 test "a new browser's code is all hungry, and Copy puts just that on the clipboard" {
   tab = open_game()
@@ -172,37 +148,6 @@ test "a supper that another tab serves just before a load is kept as well" {
   load(tab, four_suppers_code)
   expect message(tab) == "Loaded 4 suppers."
   expect code(tab) == "supper312xxxxx2" + "x".repeat(98) + "1"
-}
-
-fn open_with_damage(record: Str) -> BrowserTab {
-  open_with_progress(`{"spices":{"bus_stop_lane":3,"night_4":2,"night_5":` + record + `}}`)
-}
-
-test "a damaged record leaves only its own street hungry, and the others outlast a save" {
-  set_time_limit(120s)
-  tab = open_with_damage(each("4", "-1", "1.5", `"two"`, "null"))
-  expect sign_title(tab) == "Baker’s Hoist"
-  open_panel(tab)
-  expect code(tab) == "supper3" + "x".repeat(10) + "2" + "x".repeat(96)
-  load(tab, "supperxx1" + "x".repeat(105))
-  tab.reload()
-  open_panel(tab)
-  expect code(tab) == "supper3x1" + "x".repeat(8) + "2" + "x".repeat(96)
-  expect tallies_on_leaving(tab) == [
-    "2 of 8 suppers served, with 4 of 24 spices.",
-    "1 of 100 night orders served, with 2 of 300 spices.",
-  ]
-}
-
-test "a street whose record was damaged can be served, and is kept like any other" {
-  set_time_limit(120s)
-  tab = open_with_damage("4")
-  choose(tab, "Night Order 5")
-  serve_as_the_cook_would(tab)
-  spices = sign_caption(tab).replace("5 of 100 · ", "").replace(" of 3 spices", "")
-  tab.reload()
-  open_panel(tab)
-  expect code(tab) == "supper3" + "x".repeat(10) + "2{spices}" + "x".repeat(95)
 }
 
 test "a browser that won't save still takes a code, and gives it back" {

@@ -112,11 +112,6 @@ test "a supper that another tab serves during a jump is kept as well" {
   expect tallies(tab)[0] == "2 of 8 suppers served, with 2 of 24 spices."
 }
 
-test "progress that can't be read starts the evening afresh" {
-  tab = open_with_progress(each("nonsense", `{"spices": {"bus_stop_lane": 9}}`))
-  expect sign_title(tab) == "Bus Stop Lane"
-}
-
 test "the game goes on when the browser won't save" {
   tab = open_game()
   tab.set_storage_full(true)
