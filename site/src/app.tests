@@ -53,6 +53,25 @@ test "a drag aims without tossing, and a tap tosses without aiming" {
   expect aim(tab) == ["20", "25"] and status(tab) == "Wheee!"
 }
 
+// Each path starts at (300, 200).
+const presses: List<(List<(F64, F64)>, Text, Text, Bool)> = [
+  ([(307.0, 200.0)], "15", "15", true),
+  ([(308.0, 200.0)], "16", "15", false),
+  ([(330.0, 200.0), (300.0, 200.0)], "15", "15", false),
+  ([(500.0, 380.0)], "30", "1", false),
+  ([(500.0, 380.0), (312.0, 188.0)], "17", "17", false),
+]
+
+test "a press is a drag once it has moved 8 pixels, and aims by where it is from where it began" {
+  (path, reach, height, tosses) = each(presses)
+  tab = open_game()
+  tab.point_at(canvas(), 300.0, 200.0)
+  tab.pointer_down()
+  for (x, y) in path { tab.point_at(canvas(), x, y) }
+  tab.pointer_up()
+  expect aim(tab) == [reach, height] and (status(tab) == "Wheee!") == tosses
+}
+
 test "neither an interrupted touch nor a second finger tosses" {
   tab = open_game()
   tab.finger_down(canvas(), 300.0, 200.0)

@@ -1,7 +1,9 @@
 // What the page makes of saved records that are damaged.
 import test_tabs { BrowserTab }
 import ./helpers { choose, open_with_progress, serve_as_the_cook_would, sign_caption, sign_title }
-import ./views/carry_steps { code, load, open_panel, tallies_on_leaving }
+import ./views/carry_steps {
+  box, carry_button, code, load, message, open_panel, tallies_on_leaving,
+}
 
 with test_tabs
 
@@ -34,6 +36,20 @@ test "a street whose record was damaged can be served, and is kept like any othe
   tab.reload()
   open_panel(tab)
   expect code(tab) == "supper3" + "x".repeat(10) + "2{spices}" + "x".repeat(95)
+}
+
+test "a save drops a damaged record, and keeps one whose name this build doesn't know" {
+  tab = open_with_progress(`{"spices":{"brunch":2,"night_1":9,"night_2":1}}`)
+  open_panel(tab)
+  expect code(tab) == "supper" + "x".repeat(9) + "1" + "x".repeat(98)
+  load(tab, "supper0" + "x".repeat(107))
+  expect message(tab) == "Loaded 1 supper."
+  expect tab.stored(:local, "progress") == `{"spices":{"brunch":2,"night_2":1,"bus_stop_lane":0}}`
+
+  // The panel starts afresh each time that it's opened.
+  tab.click("Back")
+  tab.click(carry_button())
+  expect tab.value(box) == "" and message(tab) == ""
 }
 
 test "progress that can't be read starts the evening afresh" {

@@ -63,6 +63,31 @@ test "on Grand Parade's tuk-tuk, which is a dead end, the cook's toss is called 
   expect_words_to_fit(tab)
 }
 
+test "the cook vouches for their own toss unasked, and not for the next one up" {
+  tab = open_game()
+  tab.press("right")
+  for _ in 0..7 { tab.press("up") }
+  expect status(tab)
+    == "“This toss gets across,” says the cook, “and with every spice, if you time it well.”"
+  tab.press("up")
+  expect status(tab)
+    == "Drag to aim, and toss when the dots turn gold. That toss is the only jump you get."
+}
+
+test "the hoist, the skytrain and a pot lid each have their own advice" {
+  set_time_limit(120s)
+  tab = open_street("Grand Parade")
+  tab.click("Ask the cook")
+  for (carrier, advice) in [
+    ("hoist", "A rising hoist makes your jump soar, and a sinking one flattens it."),
+    ("skytrain", "The skytrain flings you furthest of all. Go before it brakes."),
+    ("pot lid", "This pot lid stands still, so your jump is just the toss."),
+  ] {
+    go_on_gold_until(tab, carrier)
+    expect status(tab) == advice
+  }
+}
+
 const folds = "An oncoming bicycle folds your jump backward. Once it turns, it helps you on."
 const cuts = "An oncoming bicycle cuts your long jump short. Once it turns, it helps you on."
 

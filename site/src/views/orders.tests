@@ -210,3 +210,19 @@ test "the list opens at the night order that's being played, and the arrows move
     expect tab.is_focused("Go to {title}")
   }
 }
+
+test "the arrows stop at the ends of the list, and go on past the end of a row" {
+  tab = open_game()
+  tab.press("s")
+  for (from, key, to) in [
+    ("Bus Stop Lane", "up", "Bus Stop Lane"),
+    ("Bus Stop Lane", "left", "Bus Stop Lane"),
+    ("Night Order 98", "down", "Night Order 98"),
+    ("Night Order 100", "right", "Night Order 100"),
+    ("Night Order 5", "right", "Night Order 6"),
+    ("Night Order 1", "left", "Grand Parade"),
+  ] {
+    tab.press_in("Go to {from}", key)
+    expect tab.is_focused("Go to {to}")
+  }
+}

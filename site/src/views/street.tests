@@ -50,3 +50,15 @@ test "a bus's tray is drawn at the end of its route when the rules put it there"
   wait(1.3s)
   expect color_in_street(tab, 390.0, 251.0) != gold
 }
+
+test "the canvas is labeled evening or night, and seeing the whole street lasts until a reload" {
+  tab = open_game()
+  expect tab.name_of(canvas()) == "An evening street in enamel tiles"
+  tab.press("z")
+  expect tab.attribute("See the whole street", "aria-pressed") == "true"
+  choose(tab, "Night Order 14")
+  expect tab.attribute("See the whole street", "aria-pressed") == "true"
+  expect tab.name_of(canvas()) == "A night street in enamel tiles"
+  tab.reload()
+  expect tab.attribute("See the whole street", "aria-pressed") == "false"
+}
