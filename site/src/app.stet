@@ -1,6 +1,6 @@
 import widgets/shortcuts
 import widgets/tooltips
-import ./double_press
+import ./double_press { GuardedMain }
 import ./keys
 import ./play
 import ./sound
@@ -16,20 +16,15 @@ with Copier = BrowserCopier {}
 view Page() {
   var listener = shortcuts.Listener()
 
-  <main
+  <GuardedMain
     class="light"
-    on.mount={double_press.guard_controls()}
     on.keydown={
       if @listener.press(event, keys.commands_for(event)) is some(command) {
         keys.run(command, event)
       }
     }
     on.keyup={sound.resume()}
-    on.pointerdown={double_press.note_down(event)}
-    on.pointerup={
-      double_press.note_up(event)
-      sound.resume()
-    }
+    on.pointerup={sound.resume()}
     on.touchend={sound.resume()}
   >
     <h1 class="sr-only">"One Toss to Supper"</h1>
@@ -42,5 +37,5 @@ view Page() {
     if play.panel is some(:streets) { <StreetList/> }
     if play.panel is some(:help) { <Help/> }
     <tooltips.Tooltips/>
-  </main>
+  </GuardedMain>
 }

@@ -1,6 +1,5 @@
 // The panel that carries suppers between browsers. It opens over the list of streets.
-import widgets/dialog
-import ../double_press
+import ../double_press { GuardedDialog }
 import ../play
 import ../rules/supper_code
 import ../words
@@ -42,12 +41,7 @@ pub view CarryPanel(on.close) {
     }
   }
 
-  <dialog.Dialog
-    class="carry"
-    aria-label="Carry my suppers"
-    on.close={on.close()}
-    on.pointerdown={double_press.note_down(event)}
-  >
+  <GuardedDialog class="carry" aria-label="Carry my suppers" on.close={on.close()}>
     <div>
       <h2 tabindex="-1" autofocus>"Carry my suppers"</h2>
       <div class="own-code">
@@ -76,5 +70,5 @@ pub view CarryPanel(on.close) {
       <p role="status">{@message}</p>
       <button on.click={on.close()}>"Back"</button>
     </footer>
-  </dialog.Dialog>
+  </GuardedDialog>
 }

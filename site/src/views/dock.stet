@@ -39,7 +39,7 @@ pub view Dock() {
       aria-label={if play.is_in_wok { "Toss" } else { "Jump" }}
       aria-describedby="forecast"
       aria-disabled={@forecast is none}
-      on.pointerdown={if event.button == 0 and not double_press.is_second_half(event) { play.go() }}
+      on.pointerdown={if double_press.is_deliberate(event) { play.go() }}
       on.click={if event.click_count == 0 { play.go() }}
     >
       <strong>

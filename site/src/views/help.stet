@@ -1,16 +1,10 @@
-import widgets/dialog
 import widgets/shortcuts
-import ../double_press
+import ../double_press { GuardedDialog }
 import ../keys
 import ../play
 
 pub view Help() {
-  <dialog.Dialog
-    class="help"
-    aria-label="How to play"
-    on.close={play.close_panel()}
-    on.pointerdown={double_press.note_down(event)}
-  >
+  <GuardedDialog class="help" aria-label="How to play" on.close={play.close_panel()}>
     <h2 tabindex="-1" autofocus>"How to play"</h2>
     <p>
       "You’re the morning glory, and your plate is across the street. Drag to aim the cook’s toss, "
@@ -43,5 +37,5 @@ pub view Help() {
     </p>
     <shortcuts.Sheet commands={keys.all_commands}/>
     <footer><button on.click={play.close_panel()}>"Close"</button></footer>
-  </dialog.Dialog>
+  </GuardedDialog>
 }

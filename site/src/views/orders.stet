@@ -1,10 +1,9 @@
 // The list of streets, and the card that appears when one has been crossed.
 import browser
 import icons { Icon }
-import widgets/dialog
 import widgets/list_keys
 import ../art/dish
-import ../double_press
+import ../double_press { GuardedDialog }
 import ../play
 import ../rules/menu { Evening, Order, evening_menu, whole_menu }
 import ../rules/night/brief { Number, night_orders }
@@ -17,12 +16,7 @@ const night_columns = 5
 pub view StreetList() {
   var is_carrying = false
 
-  <dialog.Dialog
-    class="streets"
-    aria-label="Tonight’s orders"
-    on.close={play.close_panel()}
-    on.pointerdown={double_press.note_down(event)}
-  >
+  <GuardedDialog class="streets" aria-label="Tonight’s orders" on.close={play.close_panel()}>
     <div>
       <h2>"Tonight’s orders"</h2>
       <p class="tally">{words.evening_tally(play.progress)}</p>
@@ -39,7 +33,7 @@ pub view StreetList() {
       <button on.click={@is_carrying = true}>"Carry my suppers"</button>
       <button on.click={play.close_panel()}>"Close"</button>
     </footer>
-  </dialog.Dialog>
+  </GuardedDialog>
   if @is_carrying { <CarryPanel on.close={@is_carrying = false}/> }
 }
 

@@ -18,9 +18,7 @@ pub view StreetCanvas() {
     aria-label="{if play.scene.order is :night(_) { "A night" } else { "An evening" }} street in enamel tiles"
     class.aiming={play.is_in_wok}
     on.pointerdown={
-      if event.button == 0 and not double_press.is_second_half(event) {
-        play.begin_press(event.id, Point(event.x, event.y))
-      }
+      if double_press.is_deliberate(event) { play.begin_press(event.id, Point(event.x, event.y)) }
     }
     on.pointermove={play.move_press(event.id, Point(event.x, event.y))}
     on.pointerup={play.end_press(event.id)}
