@@ -1,6 +1,7 @@
+import widgets/dialog
 import widgets/shortcuts
 import widgets/tooltips
-import ./double_press { GuardedMain }
+import ./double_press { GuardedDialog, GuardedMain }
 import ./keys
 import ./play
 import ./sound
@@ -12,6 +13,9 @@ import ./views/sign { Sign }
 import ./views/street { StreetCanvas }
 
 with Copier = BrowserCopier {}
+
+// A bare Dialog could be worked by the second half of a double press.
+claim never uses dialog.Dialog except [GuardedDialog]
 
 view Page() {
   var listener = shortcuts.Listener()

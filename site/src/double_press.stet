@@ -7,7 +7,7 @@
 // left yet, since on a busy page a second touch can begin before the first has closed anything.
 //
 // The page gets all this by being a `GuardedMain`, and each dialog by being a `GuardedDialog`.
-// package.stet refuses any other use of Stet's dialogs.
+// A claim in app.stet refuses Stet's own Dialog anywhere else.
 import browser
 import widgets/dialog
 import ./art/point { Point }
