@@ -8,9 +8,10 @@ import ./sound
 import ./views/carry { BrowserCopier, Copier }
 import ./views/dock { Dock }
 import ./views/help { Help }
-import ./views/orders { ServedCard, StreetList }
+import ./views/served_card { ServedCard }
 import ./views/sign { Sign }
 import ./views/street { StreetCanvas }
+import ./views/street_list { StreetList }
 
 with Copier = BrowserCopier {}
 

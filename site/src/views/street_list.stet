@@ -1,8 +1,6 @@
-// The list of streets, and the card that appears when one has been crossed.
-import browser
+// The list of streets, with each one's record.
 import icons { Icon }
 import widgets/list_keys
-import ../art/dish
 import ../double_press { GuardedDialog }
 import ../play
 import ../rules/menu { Evening, Order, evening_menu, whole_menu }
@@ -100,65 +98,6 @@ fn move_focus(order: Order, event: KeyEvent) {
   ) else return
   event.prevent_default()
   Window.focus("go-{whole_menu[next].key()}")
-}
-
-pub view ServedCard() {
-  live order = play.scene.order
-  live next = play.progress.next_after(@order)
-  live ends_evening = @order is :evening(_) and @next is some(:night(_))
-
-  <section class="served" aria-label="Served">
-    <Dish/>
-    <h2>
-      if @next is none {
-        "Everyone has had supper!"
-      } else if @ends_evening {
-        "The evening is served!"
-      } else {
-        "Supper is served!"
-      }
-    </h2>
-    <p class="dish">{words.dish(play.scene.game.seasoning)}</p>
-    <p class="thanks">"“{words.thanks(@order)}”"<cite>{@order.diner()}</cite></p>
-    if @next is none or @ends_evening { <p class="tally">{words.evening_tally(play.progress)}</p> }
-    if @next is none {
-      <p class="night-tally">{words.night_tally(play.progress)}</p>
-    }
-    <div class="row">
-      <button on.click={play.cook_again()}>"Cook it again"</button>
-      // This stays one button, so that it keeps the focus if a code changes what's next.
-      <button
-        class="onward"
-        autofocus
-        on.click={if @next is some(next) { play.visit(next) } else { play.open(:streets) }}
-      >
-        if @next is none {
-          "Choose a street"
-        } else {
-          if @ends_evening { "Night orders" } else { "Next street" }
-          <Icon name={icons.arrow_right}/>
-        }
-      </button>
-    </div>
-  </section>
-}
-
-// The words under the heading say the same.
-view Dish() {
-  <canvas
-    width="540"
-    height="270"
-    aria-hidden="true"
-    on.mount={
-      paint_dish(element)
-      element.on_contextrestored(_ => paint_dish(element))
-    }
-  ></canvas>
-}
-
-fn paint_dish(canvas: HTMLCanvasElement) {
-  context = canvas.get_context("2d") else return
-  dish.draw(context, play.scene.game.seasoning)
 }
 
 // A star for each spice. The words beside them say the same.
