@@ -4,7 +4,6 @@ import ./art/camera { Camera }
 import ./art/outlook { Outlook }
 import ./art/point { Point, point_of }
 import ./rules/game { Game, Place, return_ticks }
-import ./rules/hop { Start }
 import ./rules/menu { Order }
 import ./rules/space { pixel, ticks_per_second }
 import ./rules/street { wok }
@@ -160,9 +159,9 @@ pub fn Scene.prospect(self) -> Prospect {
     }
   }
 
+  start = @game.place.start() else return :poor
   ending = @game.preview()?.ending else return :poor
   if ending is :bumped | :fell { return :poor }
-  start: Start = if @game.place is :riding(tray) { :tray(tray) } else { :wok }
   if @survey.leads_onward(start, ending) { :golden } else { :safe }
 }
 

@@ -1,5 +1,6 @@
 // One visit to a street. The player can only aim and go, and the rest is the passing of time.
 import ./flight { Arc, Ending, Flight, catching_reach, follow, is_truthful, passes_near, rim }
+import ./hop { Start }
 import ./space { Time, Vector, ticks_per_second, town_limit }
 import ./street { Garnish, Spice, Street, is_within_reach, wok }
 import ./toss { Toss }
@@ -13,6 +14,13 @@ pub type Place =
   | riding(tray: Int)
   | returning(from: Vector, since: Int)
   | on_plate
+
+// Where a jump from this place would start, if there's anything to jump from.
+pub table Place.start(self) -> Start? {
+  :in_wok       => :wok
+  :riding(tray) => :tray(tray)
+  else          => none
+}
 
 pub type Game {
   pub readonly street: Street,

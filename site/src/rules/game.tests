@@ -4,7 +4,7 @@ import ./street { Garnish, Lanterns }
 import ./traffic { Tray }
 
 // This toss stays up for 80 ticks, and covers 160 pixels on the level.
-const hop = Toss { reach: 16, height: 10 }
+const lob = Toss { reach: 16, height: 10 }
 
 fn two_hops() -> Game {
   bystander = Tray { carrier: :bystander, home: pixels(350, 215) }
@@ -14,7 +14,7 @@ fn two_hops() -> Game {
     Garnish { spice: :lime, at: pixels(430, 380) },
   ]
   var game = Game(Street { trays: [bystander], plate: pixels(510, 215), garnishes })
-  game.aim(hop)
+  game.aim(lob)
   game
 }
 
@@ -43,27 +43,27 @@ test "neither aiming nor going again changes a jump that has begun" {
   game.go()
   game.wait(50)
   game.aim(Toss { reach: 1, height: 1 })
-  expect game.place == :riding(0) and game.toss == hop
+  expect game.place == :riding(0) and game.toss == lob
 }
 
 test "a fall returns to the wok, with the toss as it was" {
   var game = two_hops()
-  game.aim(Toss { ..hop, reach: 1 })
+  game.aim(Toss { ..lob, reach: 1 })
   game.go()
   game.wait(99)
   expect game.place is :returning(_, _)
   game.wait(return_ticks)
-  expect game.place == :in_wok and game.toss == Toss { ..hop, reach: 1 }
+  expect game.place == :in_wok and game.toss == Toss { ..lob, reach: 1 }
 }
 
 test "a bump returns to the wok too, whatever is pressed on the way" {
   // The hop reaches the lanterns' near side, at 244 pixels, on its 27th tick.
   lanterns = Lanterns { bottom: pixels(270, 300), count: 1 }
   var game = Game(Street { ..two_hops().street, lanterns: [lanterns] })
-  game.aim(hop)
+  game.aim(lob)
   expect game.preview()?.ending == :bumped
   fallen = promises.after_fall(game, Toss {})
-  expect (fallen.place, fallen.toss, fallen.time) == (Place.in_wok, hop, 27 + return_ticks)
+  expect (fallen.place, fallen.toss, fallen.time) == (Place.in_wok, lob, 27 + return_ticks)
 }
 
 test "a spice is gathered once, by a jump that comes within 36 pixels of it" {
@@ -91,7 +91,7 @@ test "a spice that's been gathered isn't ringed again" {
   // This toss covers 40 pixels, so its first two jumps both pass the garlic.
   lid = Tray { carrier: :bystander, home: pixels(230, 215) }
   var game = Game(Street { ..two_hops().street, trays: [lid] })
-  game.aim(Toss { ..hop, reach: 1 })
+  game.aim(Toss { ..lob, reach: 1 })
   game.go()
   game.wait(80)
   flight = game.preview() else panic("there's a jump from a tray")
@@ -100,7 +100,7 @@ test "a spice that's been gathered isn't ringed again" {
 
 test "spices are put back after a fall" {
   var game = two_hops()
-  game.aim(Toss { ..hop, reach: 1 })
+  game.aim(Toss { ..lob, reach: 1 })
   game.go()
   game.wait(60)
   expect game.seasoning == [:garlic]

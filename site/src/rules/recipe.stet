@@ -1,6 +1,6 @@
 // A known way across a street. Playing one through the real game shows that it can be crossed.
 import ./game { Game }
-import ./hop { Hop, Start, sure_ticks }
+import ./hop { Hop, sure_ticks }
 import ./street { Street }
 import ./toss { Toss }
 
@@ -27,7 +27,7 @@ pub fn Recipe.has_no_fluke(self, street: Street) -> Bool {
   for time in @times {
     while game.time < time { game.tick() }
     to = game.preview()?.ending else return false
-    from: Start = if game.place is :riding(tray) { :tray(tray) } else { :wok }
+    from = game.place.start() else return false
     if to is :bumped | :fell or not Hop { from, to }.lasts(street, @toss, time - sure_ticks / 2) {
       return false
     }

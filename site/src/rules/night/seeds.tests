@@ -6,7 +6,6 @@ import ./inspection { flaw_in }
 import ../flight { Flight }
 import ../game { Game }
 import ../helpers { survey_of }
-import ../hop { Start }
 import ../survey { has_sure_way }
 import ../toss { Toss }
 import ../traffic { Carrier }
@@ -31,7 +30,7 @@ test "the cook's way is all gold, and each jump is on offer with its spices for 
   survey = survey_of(game.street, game.toss)
   expect game.street.garnishes.size == 3
   for time in night_order(number).recipe.times {
-    from: Start = if game.place is :riding(tray) { :tray(tray) } else { :wok }
+    from = game.place.start() else panic("the cook has something to jump from")
     landed = after_going_at(time, game)
     expect survey.leads_onward(
       from,
