@@ -41,12 +41,12 @@ fn serve_with(spices: Int, tab: BrowserTab, order: Order, toss: Toss) {
   set_aim(tab, toss.reach, toss.height)
   var scene = Scene(order), frames = 0
   scene.aim(toss)
-  while scene.game.place is not :on_plate {
+  while scene.game().place is not :on_plate {
     expect frames < 300
     scene.advance(0.1)
     frames += 1
-    if scene.prospect() == :golden
-        and scene.game.seasoning.size + scene.game.ringed().size <= spices {
+    if scene.crossing.prospect() == :golden
+        and scene.game().seasoning.size + scene.game().ringed().size <= spices {
       wait(100ms * replace(edit frames, 0))
       tab.press("space")
       scene.go()

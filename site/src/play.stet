@@ -29,9 +29,9 @@ pub var panel: Panel? = none
 pub var shows_all = false
 var press: Press? = none
 
-pub live is_in_wok = @scene.game.place is :in_wok
-pub live is_riding = @scene.game.place is :riding(_)
-pub live is_served = @scene.game.place is :on_plate and @scene.ticks_in_place() > serving_ticks
+pub live is_in_wok = @scene.game().place is :in_wok
+pub live is_riding = @scene.game().place is :riding(_)
+pub live is_served = @scene.game().place is :on_plate and @scene.ticks_in_place() > serving_ticks
 
 pub fn advance(seconds: F64, screen: Point) {
   // The street waits while a dialog covers it.
@@ -44,7 +44,7 @@ pub fn advance(seconds: F64, screen: Point) {
 }
 
 fn record_supper() {
-  (order, spices) = (@scene.order, @scene.game.seasoning.size)
+  (order, spices) = (@scene.order(), @scene.game().seasoning.size)
   @saved.change(it => it.record(order, spices))
 }
 
@@ -57,8 +57,8 @@ pub fn visit(order: Order) {
 }
 
 pub fn cook_again() {
-  toss = @scene.game.toss
-  visit(@scene.order)
+  toss = @scene.game().toss
+  visit(@scene.order())
   aim(toss)
 }
 
@@ -71,10 +71,10 @@ pub fn close_panel() { @panel = none }
 pub fn toggle_view() { @shows_all = not @shows_all }
 
 pub fn aim(toss: Toss) { @scene.aim(toss) }
-pub fn ask_cook() { aim(recipe_for(@scene.order).toss) }
+pub fn ask_cook() { aim(recipe_for(@scene.order()).toss) }
 
 pub fn nudge(reach: Int, height: Int) {
-  toss = @scene.game.toss
+  toss = @scene.game().toss
   aim(Toss.nearest(toss.reach + reach, toss.height + height))
 }
 
@@ -89,7 +89,11 @@ pub fn give_up() { @scene.give_up() }
 pub fn begin_press(pointer: Int, at: Point) {
   // A second finger that brushes the screen doesn't interrupt the one that's aiming.
   if @press is some(held) and held.pointer != pointer { return }
-  if @is_in_wok { @press = Press { pointer, from: at, toss: @scene.game.toss } } else { go() }
+  if @is_in_wok {
+    @press = Press { pointer, from: at, toss: @scene.game().toss }
+  } else {
+    go()
+  }
 }
 
 pub fn move_press(pointer: Int, to: Point) {

@@ -1,3 +1,4 @@
+import ./rules/crossing { Prospect }
 import ./rules/flight { Ending }
 import ./rules/helpers { likely_toss }
 import ./rules/menu { Evening, recipe_for, whole_menu }
@@ -8,17 +9,17 @@ test "the street keeps the same time at any frame rate" {
   rate = each(16, 64, 128)
   var scene = Scene(:evening(:bus_stop_lane))
   for _ in 0..2 * rate { scene.advance(1.0 / F64(rate)) }
-  expect scene.game.time == 120
+  expect scene.game().time == 120
 }
 
 fn Scene.wait_for(edit self, ending: Ending) {
-  while @game.preview()?.ending != ending { @advance(1.0 / 64.0) }
+  while @game().preview()?.ending != ending { @advance(1.0 / 64.0) }
 }
 
 fn Scene.ticks_in(edit self, frames: Int) -> Int {
-  start = @game.time
+  start = @game().time
   for _ in 0..frames { @advance(1.0 / 60.0) }
-  @game.time - start
+  @game().time - start
 }
 
 test "the street slows down for a jump that leads onward, and speeds up once it's taken" {
@@ -39,14 +40,14 @@ test "the glinting path follows the jump, and is gone once you're back in the wo
   expect scene.path.size == 10 and scene.path[9].point == Point(205.0, -335.0)
   expect scene.hero_point() == scene.path[9].point
   scene.advance(3.0)
-  expect scene.game.place == :in_wok and scene.path.is_empty()
+  expect scene.game().place == :in_wok and scene.path.is_empty()
 }
 
 test "after a fall, the steam carries the morning glory from the road to the wok without a skip" {
   var scene = Scene(:evening(:bus_stop_lane))
   scene.aim(Toss { reach: 1, height: 10 })
   scene.go()
-  while scene.game.place is not :in_wok {
+  while scene.game().place is not :in_wok {
     before = scene.hero_point()
     scene.advance(1.0 / 64.0)
     step = scene.hero_point() - before
@@ -59,7 +60,7 @@ test "after a fall, the steam carries the morning glory from the road to the wok
 test "a landing is only golden if it gets you somewhere" {
   var scene = Scene(:evening(:bus_stop_lane))
   scene.wait_for(:caught(0))
-  expect scene.prospect() == :golden
+  expect scene.crossing.prospect() == :golden
   scene.go()
   for (ending, prospect) in [
     (Ending.served, Prospect.golden),
@@ -67,7 +68,7 @@ test "a landing is only golden if it gets you somewhere" {
     (:fell, :poor),
   ] {
     scene.wait_for(ending)
-    expect scene.prospect() == prospect
+    expect scene.crossing.prospect() == prospect
   }
 }
 
@@ -76,7 +77,7 @@ test "a hop from a bus to a bicycle and back again isn't golden both ways" {
   var scene = aimed(:evening(:rush_hour), 20, 7), prospects = List<Prospect>()
   for tray in [tuk_tuk, bus, bicycle, bus] {
     scene.wait_for(:caught(tray))
-    prospects.push(scene.prospect())
+    prospects.push(scene.crossing.prospect())
     scene.go()
   }
 
@@ -92,10 +93,10 @@ test "from Rush Hour's first tuk-tuk, the bus is golden, but the bicycle is a fl
   scene.wait_for(:caught(tuk_tuk))
   scene.go()
   scene.wait_for(:caught(tray))
-  expect scene.prospect() == prospect
+  expect scene.crossing.prospect() == prospect
   scene.go()
   scene.advance(3.0)
-  expect scene.game.place == :riding(tray)
+  expect scene.game().place == :riding(tray)
 }
 
 fn aimed(order: Order, reach: Notch, height: Notch) -> Scene {
@@ -107,7 +108,7 @@ fn aimed(order: Order, reach: Notch, height: Notch) -> Scene {
 
 fn Scene.prospect_of(edit self, ending: Ending) -> Prospect {
   @wait_for(ending)
-  @prospect()
+  @crossing.prospect()
 }
 
 test "from the wok, only a sure hop to a tray with a sure way on is golden" {
@@ -128,26 +129,26 @@ test "a new aim's landings are green until its own verdict, but the same aim kee
   scene.wait_for(:caught(0))
   scene.advance(0.1)
   scene.aim(Toss { reach: 10, height: 22 })
-  expect scene.prospect() == :golden
+  expect scene.crossing.prospect() == :golden
   scene.aim(Toss { reach: 11, height: 22 })
-  expect scene.prospect() == :safe
+  expect scene.crossing.prospect() == :safe
   scene.advance(0.65)
-  expect scene.prospect() == :golden
+  expect scene.crossing.prospect() == :golden
 }
 
 test "nine ticks from the hoist to the plate need no warning, and eight do but still serve supper" {
   (reach, height, is_sure) = each((10, 16, true), (11, 12, false))
   var scene = aimed(:evening(:bakers_hoist), reach, height)
-  expect scene.is_hopeless() == not is_sure
+  expect scene.crossing.is_hopeless() == not is_sure
   for tray in [0, 2] {
     expect (scene.prospect_of(:caught(tray)) == :golden) == is_sure
     scene.go()
   }
 
-  expect scene.prospect_of(:served) == :golden and scene.is_stranded() == not is_sure
+  expect scene.prospect_of(:served) == :golden and scene.crossing.is_stranded() == not is_sure
   scene.go()
   scene.advance(3.0)
-  expect scene.game.place == :on_plate
+  expect scene.game().place == :on_plate
 }
 
 test "a bus that's caught by a fluke has no warning, since it has a sure way on" {
@@ -155,16 +156,16 @@ test "a bus that's caught by a fluke has no warning, since it has a sure way on"
   scene.wait_for(:caught(each(0, 1)))
   scene.go()
   expect scene.prospect_of(:served) == :golden
-  expect scene.is_hopeless() and not scene.is_stranded()
+  expect scene.crossing.is_hopeless() and not scene.crossing.is_stranded()
 }
 
 test "the verdict comes within a second of the aim, even to someone who tosses at once" {
   var scene = Scene(each(whole_menu))
   scene.aim(Toss { reach: 1, height: 1 })
-  expect not scene.is_hopeless()
+  expect not scene.crossing.is_hopeless()
   if each(false, true) { scene.go() }
   scene.advance(1.0)
-  expect scene.is_hopeless()
+  expect scene.crossing.is_hopeless()
 }
 
 test "the cook's toss is never called hopeless, even just after one that was" {
@@ -172,7 +173,7 @@ test "the cook's toss is never called hopeless, even just after one that was" {
   var scene = aimed(order, 1, 1)
   scene.aim(recipe_for(order).toss)
   for _ in 0..100 {
-    expect not scene.is_hopeless()
+    expect not scene.crossing.is_hopeless()
     scene.advance(1.0 / 64.0)
   }
 }
@@ -183,24 +184,28 @@ test "whoever goes only on gold is served" (order: Order, toss: Toss, dawdles: [
   var scene = aimed(order, reach, height)
   for ticks in dawdles {
     scene.advance(F64(ticks) / 60.0)
-    deadline = scene.game.time + cycle
-    while scene.prospect() != :golden and scene.game.time < deadline { scene.advance(1.0 / 64.0) }
-    if scene.prospect() != :golden { break }
+    deadline = scene.game().time + cycle
+    while scene.crossing.prospect() != :golden and scene.game().time < deadline {
+      scene.advance(1.0 / 64.0)
+    }
+
+    if scene.crossing.prospect() != :golden { break }
     scene.go()
-    while scene.game.place is :flying(_) { scene.advance(1.0 / 64.0) }
+    while scene.game().place is :flying(_) { scene.advance(1.0 / 64.0) }
   }
 
-  expect scene.game.place == (if scene.survey.is_dead_end(:wok) { Place.in_wok } else { :on_plate })
+  expect scene.game().place
+    == (if scene.crossing.survey.is_dead_end(:wok) { Place.in_wok } else { :on_plate })
 }
 
 test "with the cook's toss, going soon after the dots turn gold crosses every street" {
   order = each(whole_menu)
   var scene = Scene(order), golden_frames = 0
   scene.aim(recipe_for(order).toss)
-  while scene.game.place is not :on_plate {
-    expect scene.game.time < 120 * ticks_per_second
+  while scene.game().place is not :on_plate {
+    expect scene.game().time < 120 * ticks_per_second
     scene.advance(1.0 / 60.0)
-    golden_frames = if scene.prospect() == :golden { golden_frames + 1 } else { 0 }
+    golden_frames = if scene.crossing.prospect() == :golden { golden_frames + 1 } else { 0 }
 
     // This player takes half a second to react.
     if golden_frames == 30 { scene.go() }
@@ -238,7 +243,7 @@ test "no play in any window breaks the scene" (order: Order, moves: [Move; 8], s
       :aim(toss) => scene.aim(toss)
       :go => scene.go()
       :go_on_gold => for _ in 0..100 {
-        if scene.prospect() == :golden { scene.go() }
+        if scene.crossing.prospect() == :golden { scene.go() }
         scene.show_frame(screen)
       }
       :give_up => scene.give_up()

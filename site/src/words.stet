@@ -1,4 +1,5 @@
 // What the page says to the player.
+import ./rules/crossing { Crossing }
 import ./rules/game { Game }
 import ./rules/menu { Evening, Order, evening_menu, night_menu, recipe_for, whole_menu }
 import ./rules/night/owls { owl_for }
@@ -6,28 +7,27 @@ import ./rules/progress { Progress }
 import ./rules/street { Spice }
 import ./rules/toss { Toss }
 import ./rules/traffic { Carrier, Tray, cycle, reaches_full_speed }
-import ./scene { Scene }
 
 // What's happening, and what to do about it.
-pub fn situation(scene: Scene) -> Text {
+pub fn situation(crossing: Crossing) -> Text {
   // A rider is told of a dead end just when they're on one, and their toss is blamed just when it
   // has no sure way across.
-  claim judges(result, scene.is_stranded(), scene.is_hopeless())
+  claim judges(result, crossing.is_stranded(), crossing.is_hopeless())
 
   // A rider is only told "backward" if their toss can go backward off that tray.
-  claim if scene.game.place is :riding(index) and result.contains("backward") {
-    can_go_backward(scene.game.toss, scene.game.street.trays[index])
+  claim if crossing.game.place is :riding(index) and result.contains("backward") {
+    can_go_backward(crossing.game.toss, crossing.game.street.trays[index])
   }
 
-  proof hints_blame_nothing(scene.order)
-  game = scene.game
+  proof hints_blame_nothing(crossing.order)
+  game = crossing.game
   match game.place {
-    :in_wok if game.toss == recipe_for(scene.order).toss =>
+    :in_wok if game.toss == recipe_for(crossing.order).toss =>
       "“This toss gets across,” says the cook, “and with every spice, if you time it well.”"
-    :in_wok => introduction(scene.order)
+    :in_wok => introduction(crossing.order)
     :flying(_) => "Wheee!"
     :riding(index) =>
-      advice(game.street.trays[index], game.toss, scene.is_stranded(), scene.is_hopeless())
+      advice(game.street.trays[index], game.toss, crossing.is_stranded(), crossing.is_hopeless())
     :returning(_, _) => "No harm done. A puff of steam takes you back to the wok."
     :on_plate => "The waiter catches you without looking."
   }
@@ -61,8 +61,8 @@ fn advice(tray: Tray, toss: Toss, is_stranded: Bool, is_hopeless: Bool) -> Text 
 }
 
 // What's shown above the street's hint.
-pub fn warning(scene: Scene) -> Text? {
-  if scene.game.place is :in_wok and scene.is_hopeless() {
+pub fn warning(crossing: Crossing) -> Text? {
+  if crossing.game.place is :in_wok and crossing.is_hopeless() {
     "This toss has no sure way across."
   } else {
     none

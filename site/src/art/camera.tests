@@ -49,8 +49,8 @@ fn after_a_second_on_the_train(screen: Point) -> Scene {
   var scene = Scene(:evening(:skytrain_road))
   recipe = recipe_for(:evening(:skytrain_road))
   scene.aim(recipe.toss)
-  while scene.game.place != :riding(2) {
-    if recipe.times.has(scene.game.time) { scene.go() }
+  while scene.game().place != :riding(2) {
+    if recipe.times.has(scene.game().time) { scene.go() }
     show_frame(edit scene, screen)
   }
 
@@ -62,7 +62,7 @@ test "an upright phone shows both ends of the jump from the train to the plate" 
   screen = each(phone, small_phone)
   var scene = after_a_second_on_the_train(screen), chances = 0
   for _ in 0..10 * frame_rate {
-    if scene.game.preview() is some(flight) and flight.ending is :served {
+    if scene.game().preview() is some(flight) and flight.ending is :served {
       expect scene.camera.shows(scene.hero_point(), hero_radius)
       expect scene.camera.shows(point_of(flight.end()), hoop_radius)
       chances += 1
@@ -78,7 +78,7 @@ test "an upright phone shows the morning glory all the way from the train to the
   screen = each(phone, small_phone)
   var scene = after_a_second_on_the_train(screen)
   scene.give_up()
-  while scene.game.place is not :in_wok {
+  while scene.game().place is not :in_wok {
     show_frame(edit scene, screen)
     expect scene.camera.shows(scene.hero_point(), hero_radius)
   }
@@ -90,7 +90,7 @@ data Viewer { scene: Scene, screen: Point, frames_riding: Int = 0 }
 fn Viewer.watch_frame(edit self) {
   (last_camera, last_hero) = (@scene.camera, @scene.hero_point())
   show_frame(edit @scene, @screen)
-  (game, camera) = (@scene.game, @scene.camera)
+  (game, camera) = (@scene.game(), @scene.camera)
 
   // Once the street's opening sweep is over, the camera never cuts.
   if game.time > 200 {
@@ -105,20 +105,20 @@ fn Viewer.watch_frame(edit self) {
     expect camera.shows(@scene.hero_point(), hero_radius)
   }
 
-  if is_settled and @scene.prospect() == :golden and game.preview() is some(flight) {
+  if is_settled and @scene.crossing.prospect() == :golden and game.preview() is some(flight) {
     expect camera.shows(point_of(flight.end()), hoop_radius)
   }
 }
 
 // Gives up after a round of the traffic.
 fn Viewer.watch_until(edit self, is_ready: fn(Scene) -> Bool) {
-  deadline = @scene.game.time + 960
-  while not is_ready(@scene) and @scene.game.time < deadline { @watch_frame() }
+  deadline = @scene.game().time + 960
+  while not is_ready(@scene) and @scene.game().time < deadline { @watch_frame() }
 }
 
 fn Viewer.watch_jump(edit self) {
   @scene.go()
-  @watch_until(scene => scene.game.place is not :flying(_) | :returning(_, _))
+  @watch_until(scene => scene.game().place is not :flying(_) | :returning(_, _))
 }
 
 type Width = Int where 320 <= it <= 1400
@@ -137,12 +137,14 @@ test "a rider sees where gold lands, and the way home" (
   viewer.scene.aim(likely_toss(order, toss))
   for (dawdle, exit) in exits {
     // Every other jump is gold if it can be, so that the far end of the street is reached too.
-    viewer.watch_until(scene => scene.prospect() == :golden and scene.ticks_in_place() > 60.0)
+    viewer.watch_until(
+      scene => scene.crossing.prospect() == :golden and scene.ticks_in_place() > 60.0
+    )
     viewer.watch_jump()
     for _ in 0..2 * Int(dawdle) { viewer.watch_frame() }
     match exit {
-      :on_gold => viewer.watch_until(scene => scene.prospect() == :golden)
-      :on_any_landing => viewer.watch_until(scene => scene.prospect() != :poor)
+      :on_gold => viewer.watch_until(scene => scene.crossing.prospect() == :golden)
+      :on_any_landing => viewer.watch_until(scene => scene.crossing.prospect() != :poor)
       :at_once => {}
       :giving_up => viewer.scene.give_up()
     }
@@ -157,14 +159,14 @@ test "with the cook's toss, every tray shows all its gold, and the way home from
   var viewer = Viewer { scene: Scene(order), screen: each(phone, small_phone, phone_on_its_side) }
   viewer.scene.aim(recipe_for(order).toss)
   for round, time in recipe_for(order).times {
-    while viewer.scene.game.time < time + round * 960 { viewer.watch_frame() }
+    while viewer.scene.game().time < time + round * 960 { viewer.watch_frame() }
     var quitter = copy viewer
     quitter.scene.give_up()
-    quitter.watch_until(scene => scene.game.place is :in_wok)
+    quitter.watch_until(scene => scene.game().place is :in_wok)
     viewer.watch_jump()
   }
 
-  expect viewer.scene.game.place == :on_plate
+  expect viewer.scene.game().place == :on_plate
 }
 
 test "a ride is drawn at one size, which is only smaller than usual if its gold jumps need that" (
@@ -178,17 +180,18 @@ test "a ride is drawn at one size, which is only smaller than usual if its gold 
   usual = Camera.on(order.street(), viewer.screen, Point {}).width()
   viewer.scene.aim(likely_toss(order, toss))
   loop {
-    viewer.watch_until(scene => scene.prospect() == :golden)
+    viewer.watch_until(scene => scene.crossing.prospect() == :golden)
     viewer.watch_jump()
-    if viewer.scene.game.place is not :riding(_) or viewer.scene.is_stranded() { break }
+    if viewer.scene.game().place is not :riding(_) or viewer.scene.crossing.is_stranded() { break }
 
     for _ in 0..3 * frame_rate { viewer.watch_frame() }
-    (settled, deadline) = (viewer.scene.camera.width(), viewer.scene.game.time + 960)
+    (settled, deadline) = (viewer.scene.camera.width(), viewer.scene.game().time + 960)
     var least = 0.0, most = 0.0
-    while viewer.scene.game.time < deadline {
+    while viewer.scene.game().time < deadline {
       viewer.watch_frame()
       expect (viewer.scene.camera.width() - settled).abs() < 1.0
-      if viewer.scene.prospect() == :golden and viewer.scene.game.preview() is some(flight) {
+      if viewer.scene.crossing.prospect() == :golden
+          and viewer.scene.game().preview() is some(flight) {
         distance = point_of(flight.end().minus(flight.arc.from)).x
         least = min(least, distance)
         most = max(most, distance)

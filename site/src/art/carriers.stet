@@ -29,7 +29,7 @@ table height_of(carrier: Carrier) -> F64 {
 data Pose { carrier: Carrier, number: Int, tray: Point, ground: Point, facing: F64 }
 
 pub fn draw_all(pen: Pen, scene: Scene) {
-  trays = scene.game.street.trays
+  trays = scene.game().street.trays
   for tray in trays { draw_route(pen, tray) }
 
   poses = List.filled_by(trays.size, index => pose_of(scene, index))
@@ -37,10 +37,10 @@ pub fn draw_all(pen: Pen, scene: Scene) {
     draw_carrier(
       pen,
       pose,
-      if scene.game.place == :riding(pose.number) { :delighted } else { :watchful },
+      if scene.game().place == :riding(pose.number) { :delighted } else { :watchful },
     )
     if pose.carrier == :hoist {
-      draw_ropes(pen, trays[pose.number], pose.ground, cord_color(scene.order))
+      draw_ropes(pen, trays[pose.number], pose.ground, cord_color(scene.order()))
     }
   }
 
@@ -63,9 +63,9 @@ pub fn draw_tray(pen: Pen, carrier: Carrier, top: Point) {
 }
 
 fn pose_of(scene: Scene, number: Int) -> Pose {
-  tray = scene.game.street.trays[number]
+  tray = scene.game().street.trays[number]
   top = scene.tray_point(number)
-  facing = facing_of(tray, F64(tray.phase(scene.game.time)) + scene.lag)
+  facing = facing_of(tray, F64(tray.phase(scene.game().time)) + scene.lag)
 
   // Traffic keeps to the left, so it heads right in the far lane. Passengers hold their trays
   // level.

@@ -42,11 +42,11 @@ fn draw_tile(pen: Pen, corner: Point, is_on_path: Bool = false) {
 // A fountain of sparkles for the waiter's catch.
 pub fn draw_burst(pen: Pen, scene: Scene) {
   age = scene.ticks_in_place() / burst_ticks
-  if scene.game.place is not :on_plate or age >= 1.0 { return }
+  if scene.game().place is not :on_plate or age >= 1.0 { return }
 
   for spark in 0..40 {
     throw = Point((scatter(spark, 1) - 0.5) * 520.0, -260.0 - scatter(spark, 2) * 420.0)
-    place = point_of(scene.game.street.plate) + throw * age + Point(0.0, 480.0 * age * age)
+    place = point_of(scene.game().street.plate) + throw * age + Point(0.0, 480.0 * age * age)
     pen.sparkle(place, 20.0 * (1.0 - age), [cream, gold, berry, mint][spark % 4])
   }
 }

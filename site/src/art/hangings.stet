@@ -8,12 +8,12 @@ import ../rules/street { Lanterns, lantern_size }
 import ../scene { Scene }
 
 pub fn draw(pen: Pen, scene: Scene) {
-  for lanterns in scene.game.street.lanterns {
-    draw_lanterns(pen, lanterns, scene.camera.top(), cord_color(scene.order))
+  for lanterns in scene.game().street.lanterns {
+    draw_lanterns(pen, lanterns, scene.camera.top(), cord_color(scene.order()))
   }
 
-  for garnish in scene.game.street.garnishes {
-    if scene.game.seasoning.has(garnish.spice) { continue }
+  for garnish in scene.game().street.garnishes {
+    if scene.game().seasoning.has(garnish.spice) { continue }
     pen.at(
       point_of(garnish.at),
       turn: (scene.clock() * 0.04 + F64(Int(garnish.spice))).sin() * 0.2,

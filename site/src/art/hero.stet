@@ -10,7 +10,7 @@ import ../scene { Scene }
 pub fn draw(pen: Pen, scene: Scene) {
   age = scene.ticks_in_place()
   pen.at(scene.hero_point(), () => {
-    match scene.game.place {
+    match scene.game().place {
       :flying(flight) => {
         somersault = (math.tau * age / F64(flight.ticks)).copysign(F64(flight.arc.velocity.x))
         pen.at(Point {}, turn: somersault, () => draw_seasoned(pen, scene, :delighted, 0.95))
@@ -25,9 +25,9 @@ pub fn draw(pen: Pen, scene: Scene) {
       else => {
         // It wobbles like a jelly for a moment after it lands.
         squash = (age * 0.5).cos() * (-age / 9.0).exp() * 0.3
-        face: Face = if scene.game.place is :on_plate {
+        face: Face = if scene.game().place is :on_plate {
           :delighted
-        } else if scene.game.time % 200 < 8 {
+        } else if scene.game().time % 200 < 8 {
           :serene
         } else {
           :watchful
@@ -46,7 +46,7 @@ pub fn draw(pen: Pen, scene: Scene) {
 
 fn draw_seasoned(pen: Pen, scene: Scene, face: Face, spread: F64) {
   food.draw_tangle(pen, face, scene.clock() * 0.07, spread)
-  for spice in scene.game.seasoning {
+  for spice in scene.game().seasoning {
     perch = [Point(-23.0, 2.0), Point(8.0, -19.0), Point(24.0, 4.0)][Int(spice)]
     pen.at(perch, wide: 0.58, tall: 0.58, () => food.draw_spice(pen, spice))
   }

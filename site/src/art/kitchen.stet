@@ -11,7 +11,7 @@ const cook = Person { shirt: cream, skin: skins[1], headwear: :toque }
 pub fn draw(pen: Pen, scene: Scene) {
   // The flick of the wok, and the flare that comes with it, swell from 0 to 1 and die away.
   age = scene.ticks_in_place()
-  is_tossing = scene.game.place is :flying(flight) and flight.arc.from == wok
+  is_tossing = scene.game().place is :flying(flight) and flight.arc.from == wok
   flick = if is_tossing { age / 7.0 * (1.0 - age / 7.0).exp() } else { 0.0 }
 
   pen.at(point_of(wok), () => {
@@ -20,7 +20,7 @@ pub fn draw(pen: Pen, scene: Scene) {
     pen.at(Point(-96.0, 30.0), wide: 1.4, tall: 1.4, () => {
       draw_legs(pen)
       cook.draw_arm(pen, Point(-28.0, -18.0), Point(-13.0, -6.0))
-      cook.draw(pen, if scene.game.place is :in_wok { :watchful } else { :delighted })
+      cook.draw(pen, if scene.game().place is :in_wok { :watchful } else { :delighted })
       pen.shape("M-8 -37 H10 L2 -26 Z", berry)
       cook.draw_arm(pen, Point(14.0, -12.0), Point(22.0, -22.0 - 10.0 * flick))
     })

@@ -47,13 +47,13 @@ fn Visit.go(edit self) {
 }
 
 fn Visit.preview(self) -> Flight {
-  @scene.game.preview() else panic("there's nothing to jump from")
+  @scene.game().preview() else panic("there's nothing to jump from")
 }
 
 // Paints the whole street at full size.
 fn Visit.look(edit self) {
   @tab.press("z")
-  @paint(@scene.game.street.plate.x / 100 + 340, 1040, shows_all: true)
+  @paint(@scene.game().street.plate.x / 100 + 340, 1040, shows_all: true)
   @tab.press("z")
 }
 
@@ -122,9 +122,9 @@ test "the trays, the plate, the lanterns and the spices are drawn where a jump m
   // The weakest toss keeps its dots out of the way.
   var visit = Visit(order, Toss { reach: 1, height: 1 })
   for earliest in [40, 130] {
-    visit.wait_until(scene => scene.game.time >= earliest and are_trays_apart(scene.game))
+    visit.wait_until(scene => scene.game().time >= earliest and are_trays_apart(scene.game()))
     visit.look()
-    time = visit.scene.game.time
+    time = visit.scene.game().time
     for tray in street.trays {
       expect visit.colors(either_side(tray.at(time), 36, depth: 3)) == [glaze_of(tray); 2]
     }
@@ -183,7 +183,7 @@ fn halfway(one: TestColor, other: TestColor) -> TestColor {
 // The ghost is half see-through, so this goes, and compares it with the street that it was over.
 fn Visit.go_expecting_ghost(edit self, tray: Tray) {
   flight = @preview()
-  meeting = tray.at(@scene.game.time + flight.ticks)
+  meeting = tray.at(@scene.game().time + flight.ticks)
   inside = either_side(meeting, 36, depth: 3).filter(place => is_clear_of_dots(place, flight))
   outside = either_side(meeting, 54, depth: 3).filter(place => is_clear_of_dots(place, flight))
   expect not inside.is_empty() and not outside.is_empty()
@@ -214,7 +214,7 @@ test "from the wok, a bus, a hoist, the skytrain, a pot lid and a bicycle, the p
   (street, recipe) = (Evening.grand_parade.street, recipe_for(:evening(:grand_parade)))
   var visit = Visit(:evening(:grand_parade), recipe.toss)
   for jump, (velocity, landing) in parade_jumps {
-    visit.wait_until(scene => scene.game.time >= recipe.times[jump] - 2)
+    visit.wait_until(scene => scene.game().time >= recipe.times[jump] - 2)
     visit.look()
     flight = visit.preview()
     expect flight.arc.velocity == velocity
@@ -223,26 +223,26 @@ test "from the wok, a bus, a hoist, the skytrain, a pot lid and a bicycle, the p
     expect visit.has_hoop(flight.end(), if flight.ending is :served { 16 } else { 11 })
 
     ringed = street.garnishes.filter(garnish => visit.has_hoop(garnish.at, 28))
-    promised = visit.scene.game.seasoning + ringed.map(garnish => garnish.spice)
+    promised = visit.scene.game().seasoning + ringed.map(garnish => garnish.spice)
     if flight.ending is :caught(index) {
       visit.go_expecting_ghost(street.trays[index])
     } else {
       visit.go()
     }
 
-    visit.wait_until(scene => scene.game.place is not :flying(_))
-    expect visit.scene.game.seasoning == promised
+    visit.wait_until(scene => scene.game().place is not :flying(_))
+    expect visit.scene.game().seasoning == promised
     expect sign_caption(visit.tab) == "Street 8 of 8 · {promised.size} of 3 spices"
   }
 
-  expect visit.scene.game.place == :on_plate and visit.scene.game.seasoning.size == 3
+  expect visit.scene.game().place == :on_plate and visit.scene.game().seasoning.size == 3
 }
 
 // Tosses at the first chance of a catch, and rides until a jump would end as `ending` says.
 fn Visit.ride_until(edit self, ending: Ending) {
-  @wait_until(scene => scene.game.preview()?.ending is some(:caught(_)))
+  @wait_until(scene => scene.game().preview()?.ending is some(:caught(_)))
   @go()
-  @wait_until(scene => scene.game.preview()?.ending == ending and scene.ticks_in_place() > 40.0)
+  @wait_until(scene => scene.game().preview()?.ending == ending and scene.ticks_in_place() > 40.0)
 }
 
 test "a miss and a bump each have white dots that stop at a cross, and the button says which" {
@@ -260,9 +260,9 @@ test "a miss and a bump each have white dots that stop at a cross, and the butto
   next_dot = flight.arc.at((flight.ticks / 5 + 1) * 5)
   expect visit.color(next_dot) != cream
   visit.go()
-  visit.wait_until(scene => scene.game.place is not :flying(_))
+  visit.wait_until(scene => scene.game().place is not :flying(_))
   expect status(visit.tab).starts_with("No harm done.")
-  visit.wait_until(scene => scene.game.place is :in_wok)
+  visit.wait_until(scene => scene.game().place is :in_wok)
   expect visit.tab.is_visible("Toss") and aim(visit.tab) == ["15", "28"]
 }
 
@@ -277,11 +277,11 @@ test "a landing that gets you nowhere has green dots" {
 
 // Where the rules put the morning glory, in a frame that may fall between two ticks.
 fn Visit.position(self) -> Vector {
-  var next = copy @scene.game
+  var next = copy @scene.game()
   next.tick()
-  step = next.position().minus(@scene.game.position())
+  step = next.position().minus(@scene.game().position())
   percent = (@scene.lag * 100.0).to_int_clamped(0, 100)
-  @scene.game.position().plus(Vector { x: step.x * percent / 100, y: step.y * percent / 100 })
+  @scene.game().position().plus(Vector { x: step.x * percent / 100, y: step.y * percent / 100 })
 }
 
 // Its face is light green, with a dark eye to either side of the middle.
@@ -295,19 +295,19 @@ test "the morning glory sits where its dots begin, and flies through them" {
   seat = pixels(0, 16)
   var visit = Visit(:evening(:bus_stop_lane), recipe.toss)
   for time in recipe.times {
-    visit.wait_until(scene => scene.game.time >= time)
+    visit.wait_until(scene => scene.game().time >= time)
     visit.look()
     flight = visit.preview()
     expect visit.has_face_at(visit.position().plus(seat))
     visit.go()
     for age in [20, 45, 70] {
-      visit.wait_until(scene => scene.game.time >= flight.arc.start + age)
+      visit.wait_until(scene => scene.game().time >= flight.arc.start + age)
       visit.look()
       expect visit.color(visit.position()) == stem_green
     }
   }
 
-  visit.wait_until(scene => scene.game.place is :on_plate and scene.ticks_in_place() > 30.0)
+  visit.wait_until(scene => scene.game().place is :on_plate and scene.ticks_in_place() > 30.0)
   visit.look()
   expect visit.color(street.plate.plus(seat)) == stem_green
 }
@@ -327,12 +327,12 @@ test "an upright phone draws the morning glory on the train, and the plate that 
   recipe = recipe_for(:evening(:skytrain_road))
   var visit = Visit(:evening(:skytrain_road), recipe.toss)
   for time in recipe.times[..3] {
-    visit.wait_until(scene => scene.game.time >= time)
+    visit.wait_until(scene => scene.game().time >= time)
     visit.go()
   }
 
   visit.wait_until(
-    scene => scene.game.preview()?.ending is some(:served) and scene.ticks_in_place() > 60.0
+    scene => scene.game().preview()?.ending is some(:served) and scene.ticks_in_place() > 60.0
   )
   for (width, height) in [(390, 800), (320, 480)] {
     visit.paint(width, height, pixel_ratio: 3.0)
@@ -354,9 +354,9 @@ test "the glinting path stands out from a butter-colored house, long after the j
   tiles = [pixels(210, 280), pixels(224, 308), pixels(238, 322)]
   edges = tiles.map(tile => tile.plus(pixels(7, 1)))
   middles = tiles.map(tile => tile.plus(pixels(7, 7)))
-  visit.wait_until(scene => scene.game.preview()?.ending is some(:caught(_)))
+  visit.wait_until(scene => scene.game().preview()?.ending is some(:caught(_)))
   visit.go()
-  visit.wait_until(scene => scene.game.place is :riding(_) and scene.ticks_in_place() > 60.0)
+  visit.wait_until(scene => scene.game().place is :riding(_) and scene.ticks_in_place() > 60.0)
   visit.look()
   wall = visit.color(pixels(203, 315))
   expect wall.r > wall.g > wall.b + 30 and lightness(wall) > 190

@@ -3,9 +3,10 @@ import ./carriers { draw_tray }
 import ./enamel { Color, berry, cream, gold, ink, jade }
 import ./pen { Pen }
 import ./point { Point, point_of }
+import ../rules/crossing { Prospect }
 import ../rules/flight { Flight }
 import ../rules/game { Game }
-import ../scene { Prospect, Scene }
+import ../scene { Scene }
 
 const ticks_per_dot = 5
 
@@ -16,11 +17,11 @@ table dot_for(prospect: Prospect) -> (F64, Color) {
 }
 
 pub fn draw(pen: Pen, scene: Scene) {
-  game = scene.game
+  game = scene.game()
   flight = game.preview() else return
   for garnish in game.ringed() { draw_hoop(pen, point_of(garnish.at), 28.0) }
 
-  (radius, color) = dot_for(scene.prospect())
+  (radius, color) = dot_for(scene.crossing.prospect())
   for age in ticks_per_dot..flight.ticks by ticks_per_dot {
     dot = point_of(flight.arc.at(age))
     pen.disc(dot.x, dot.y, radius, color)

@@ -47,7 +47,7 @@ table night_diner(owl: NightOwl) -> Person {
 }
 
 pub fn draw(pen: Pen, scene: Scene) {
-  plate = point_of(scene.game.street.plate)
+  plate = point_of(scene.game().street.plate)
   pen.at(plate, () => {
     draw_terrace(pen, far_curb - plate.y)
     pen.at(Point(62.0, floor - leg_length * 1.2), wide: 1.2, tall: 1.2, () => draw_waiter(pen))
@@ -70,10 +70,10 @@ fn draw_waiter(pen: Pen) {
 }
 
 fn draw_diner(pen: Pen, scene: Scene) {
-  diner = diner_of(scene.order)
+  diner = diner_of(scene.order())
   pen.shape("M-14 4 H10 L14 26 H8 L5 13 H-9 L-12 26 H-18 Z", berry)
   pen.tube("M0 -1 H18 V22 h5", 7.0, teal)
-  if scene.game.place is :on_plate {
+  if scene.game().place is :on_plate {
     wave = (scene.clock() * 0.16).sin() * 5.0
     diner.draw_arm(pen, Point(-28.0, -36.0), Point(-28.0 + wave, -62.0))
     diner.draw_arm(pen, Point(28.0, -36.0), Point(29.0 + wave, -62.0))

@@ -22,7 +22,7 @@ pub fn draw(pen: Pen, scene: Scene) {
     x = loop_start + (start + walked * heading).floor_mod(loop_length)
     if (x - scene.camera.middle).abs() > scene.camera.width() / 2.0 + 20.0 { continue }
 
-    is_overhead = scene.game.place is :flying(_) and (scene.hero_point().x - x).abs() < 200.0
+    is_overhead = scene.game().place is :flying(_) and (scene.hero_point().x - x).abs() < 200.0
     pen.at(Point(x, far_curb - leg_length * size), wide: size * heading, tall: size, () => {
       draw_stroller(pen, Person.numbered(number), (walked * 0.22).sin() * 12.0, is_overhead)
     })

@@ -6,14 +6,14 @@ import ../rules/toss { Notch, Toss, notches }
 import ../words
 
 pub view Dock() {
-  live toss = play.scene.game.toss
-  live forecast = words.forecast(play.scene.game)
-  live warning = words.warning(play.scene)
+  live toss = play.scene.game().toss
+  live forecast = words.forecast(play.scene.game())
+  live warning = words.warning(play.scene.crossing)
 
   <footer class="dock">
     <p role="status">
       if @warning is some(warning) { <strong>"{warning} "</strong> }
-      <span>{words.situation(play.scene)}</span>
+      <span>{words.situation(play.scene.crossing)}</span>
     </p>
     <div class="aim">
       <Dial name="Reach" notch={@toss.reach} on.turn={play.aim(Toss { ..@toss, reach: value })}/>
@@ -24,7 +24,7 @@ pub view Dock() {
         <Icon name={icons.chef_hat}/>"Ask the cook"
       </button>
       <button
-        class.ready={play.scene.is_stranded()}
+        class.ready={play.scene.crossing.is_stranded()}
         disabled={not play.is_riding}
         on.click={play.give_up()}
       >
@@ -35,7 +35,7 @@ pub view Dock() {
     // keyboard.
     <button
       class="go"
-      class.ready={play.scene.prospect() == :golden}
+      class.ready={play.scene.crossing.prospect() == :golden}
       aria-label={if play.is_in_wok { "Toss" } else { "Jump" }}
       aria-describedby="forecast"
       aria-disabled={@forecast is none}

@@ -20,14 +20,14 @@ table occasion_of(served: Order, next: Order?) -> Occasion {
 }
 
 pub view ServedCard() {
-  live order = play.scene.order
+  live order = play.scene.order()
   live next = play.progress.next_after(@order)
   live occasion = occasion_of(@order, @next)
 
   <section class="served" aria-label="Served">
     <Dish/>
     <h2>{@occasion.heading}</h2>
-    <p class="dish">{words.dish(play.scene.game.seasoning)}</p>
+    <p class="dish">{words.dish(play.scene.game().seasoning)}</p>
     <p class="thanks">"“{words.thanks(@order)}”"<cite>{@order.diner()}</cite></p>
     if @occasion.has_evening_tally { <p class="tally">{words.evening_tally(play.progress)}</p> }
     if @occasion.has_night_tally {
@@ -63,5 +63,5 @@ view Dish() {
 
 fn paint_dish(canvas: HTMLCanvasElement) {
   context = canvas.get_context("2d") else return
-  dish.draw(context, play.scene.game.seasoning)
+  dish.draw(context, play.scene.game().seasoning)
 }

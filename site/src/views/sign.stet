@@ -5,12 +5,12 @@ import ../sound
 import ../words
 
 pub view Sign() {
-  live order = play.scene.order
+  live order = play.scene.order()
 
   <header class="top">
     <div class="sign">
       <h2>{@order.title()}</h2>
-      <p>{words.caption(@order, play.scene.game.seasoning.size)}</p>
+      <p>{words.caption(@order, play.scene.game().seasoning.size)}</p>
     </div>
     <div class="tools">
       <Tool name="See the whole street" aria-pressed={play.shows_all} on.click={play.toggle_view()}>

@@ -15,7 +15,7 @@ const most_dots = 8192
 pub view StreetCanvas() {
   <canvas
     role="img"
-    aria-label="{if play.scene.order is :night(_) { "A night" } else { "An evening" }} street in enamel tiles"
+    aria-label="{if play.scene.order() is :night(_) { "A night" } else { "An evening" }} street in enamel tiles"
     class.aiming={play.is_in_wok}
     on.pointerdown={
       if double_press.is_deliberate(event) { play.begin_press(event.id, Point(event.x, event.y)) }
@@ -29,14 +29,14 @@ pub view StreetCanvas() {
 
 fn animate(canvas: HTMLCanvasElement) {
   context = canvas.get_context("2d") else return
-  var backdrop = Backdrop(play.scene.order)
+  var backdrop = Backdrop(play.scene.order())
   var last_frame = await Window.next_frame()
   loop {
     now = await Window.next_frame()
     play.advance(min(now - last_frame, longest_frame_ms) / 1000.0, fit(canvas))
     last_frame = now
-    if backdrop.order != play.scene.order or backdrop.is_wiped() {
-      backdrop = Backdrop(play.scene.order)
+    if backdrop.order != play.scene.order() or backdrop.is_wiped() {
+      backdrop = Backdrop(play.scene.order())
     }
 
     picture.draw(context, play.scene, backdrop)

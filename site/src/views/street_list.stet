@@ -39,7 +39,7 @@ view EveningTile(evening: Evening) {
   live order = Order.evening(evening)
 
   // Otherwise the box that scrolls would take the focus.
-  <Tile order={@order} autofocus={evening.number() == 1 and play.scene.order is :evening(_)}>
+  <Tile order={@order} autofocus={evening.number() == 1 and play.scene.order() is :evening(_)}>
     <strong>"{evening.number()}. {evening.title}"</strong>
     <span id="best-{@order.key()}">
       if play.progress.best(@order) is some(spices) {
@@ -56,7 +56,7 @@ view NightTile(number: Number) {
   live order = Order.night(number)
   live best = play.progress.best(@order)
 
-  <Tile order={@order} class.fed={@best is not none} autofocus={@order == play.scene.order}>
+  <Tile order={@order} class.fed={@best is not none} autofocus={@order == play.scene.order()}>
     <strong>"{number}"</strong>
     <span id="best-{@order.key()}">
       if @best is some(spices) {
@@ -73,7 +73,7 @@ view Tile(order: Order, children: view(), ...button) {
     id="go-{order.key()}"
     aria-label="Go to {order.title()}"
     aria-describedby="best-{order.key()}"
-    aria-current={order == play.scene.order}
+    aria-current={order == play.scene.order()}
     on.click={play.visit(order)}
     on.keydown={move_focus(order, event)}
     ...
