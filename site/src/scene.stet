@@ -1,25 +1,12 @@
 // A game as it's shown. This turns seconds into ticks, and keeps what only matters to the eye.
-import math { pi }
-import ./art/camera { Camera }
-import ./art/outlook { Outlook }
+import ./art/camera { Camera, Rig }
 import ./art/point { Point, point_of }
 import ./rules/crossing { Crossing }
-import ./rules/game { Game, Place, return_ticks }
+import ./rules/game { Game, Place }
 import ./rules/menu { Order }
 import ./rules/space { pixel, ticks_per_second }
-import ./rules/street { wok }
 import ./rules/toss { Toss }
-
-// From whatever the morning glory is sitting on to its middle.
-const seat = Point(0.0, -16.0)
-
-const opening_ticks = 130
-
-// A gliding camera trails its goal by about this many seconds.
-const camera_lag = 1.0 / 3.0
-
-// After this many seconds on a tray, all of its outlook is on the screen.
-const settling_time = 0.9
+import ./scene/pose { Arrival, Pose, tray_point }
 
 // How fast the street runs while a jump would lead nearer to the plate.
 const gentle_pace = 0.55
@@ -38,7 +25,7 @@ pub type Scene {
 
   // How much of the next tick has gone by. Things are drawn that far on, so they move smoothly.
   pub readonly lag: F64 = 0.0,
-  pub readonly camera: Camera = Camera {},
+  rig: Rig = Rig(),
 
   // Where the morning glory has flown since it left the wok.
   pub readonly path: List<Footprint> = [],
@@ -46,20 +33,14 @@ pub type Scene {
   pace: F64 = 1.0,
   cues: List<Cue> = [],
 
-  // The outlook is of the tray that the last jump lands on. The seconds are real ones, which don't
-  // slow down for gold.
-  outlook: Outlook = Outlook {},
-  seconds_riding: F64 = 0.0,
-
-  // When the morning glory came to its present place, and how far off center it landed.
-  arrival: Int = 0,
-  landing_offset: Point = Point {},
+  arrival: Arrival = Arrival {},
 }
 
 pub fn Scene.new(order: Order) -> Scene { Scene { crossing: Crossing(order) } }
 
 pub fn Scene.order(self) -> Order { @crossing.order }
 pub fn Scene.game(self) -> read Game { @crossing.game }
+pub fn Scene.camera(self) -> Camera { @rig.camera }
 
 pub fn Scene.aim(edit self, toss: Toss) {
   claim @game().toss == (if @game().place is :in_wok { toss } else { old @game().toss })
@@ -131,86 +112,26 @@ pub fn Scene.advance(edit self, seconds: F64) {
 pub fn Scene.take_cues(edit self) -> List<Cue> { replace(edit @cues, []) }
 
 pub fn Scene.move_camera(edit self, seconds: F64, screen: Point, shows_all: Bool = false) {
-  // A street opens with a look at all of it, so that the player knows where the plate is.
-  is_opening = @game().place is :in_wok and @game().time < opening_ticks
-  goal = if shows_all or is_opening {
-    Camera.on_all(@game().street, screen)
-  } else {
-    Camera.on(@game().street, screen, @focus())
-  }
-
-  (street, hero, is_riding) = (@game().street, @hero_point(), @game().place is :riding(_))
-  outlook = if is_riding { @outlook } else { Outlook {} }
-  glided = @camera.toward(goal.keeping(street, hero, outlook), 1.0 - (-seconds / camera_lag).exp())
-
-  // A glide never catches up with something that moves, so what has to be seen also pushes the
-  // camera along. The outlook does that by degrees, so that a landing doesn't jolt it.
-  @seconds_riding = if is_riding { @seconds_riding + seconds } else { 0.0 }
-  unsettled = max(1.0 - @seconds_riding / settling_time, 0.0)
-  @camera = glided.keeping(street, hero, outlook.scaled(1.0 - unsettled * unsettled))
-}
-
-pub fn Scene.tray_point(self, index: Int) -> Point {
-  tray = @game().street.trays[index]
-  point_of(tray.at(@game().time)).toward(point_of(tray.at(@game().time + 1)), @lag)
+  @rig.follow(@game(), @pose(), seconds, screen, shows_all)
 }
 
 // The time in ticks, for things that sway and flicker.
 pub fn Scene.clock(self) -> F64 { F64(@game().time) + @lag }
 
-pub fn Scene.ticks_in_place(self) -> F64 { @clock() - F64(@arrival) }
+pub fn Scene.ticks_in_place(self) -> F64 { @arrival.age(@game(), @lag) }
+pub fn Scene.hero_point(self) -> Point { @pose().point }
+pub fn Scene.tray_point(self, index: Int) -> Point { tray_point(@game(), index, @lag) }
 
-// Where the middle of the morning glory is drawn.
-pub fn Scene.hero_point(self) -> Point {
-  age = @ticks_in_place()
-  sliding = seat + @landing_offset * (-age / 4.0).exp()
-  match @game().place {
-    :flying(flight) => {
-      next = flight.arc.at(@game().time + 1 - flight.arc.start)
-      point_of(@game().position()).toward(point_of(next), @lag)
-    }
-    :returning(from, _) => way_home(point_of(from), age)
-    :riding(index) => @tray_point(index) + sliding
-    :in_wok | :on_plate => point_of(@game().position()) + sliding
-  }
-}
-
-fn way_home(from: Point, age: F64) -> Point {
-  angle = pi * min(age / F64(return_ticks), 1.0)
-  from.toward(point_of(wok) + seat, (1.0 - angle.cos()) / 2.0) - Point(0.0, 190.0 * angle.sin())
-}
-
-// The camera looks along the next jump, so that there's time to see where it leads.
-fn Scene.focus(self) -> Point {
-  hero = @hero_point()
-  ahead = match @game().place {
-    :flying(flight) => point_of(flight.end()).toward(hero, 0.4).x
-    :returning(from, _) =>
-      way_home(point_of(from), @ticks_in_place() + camera_lag * F64(ticks_per_second)).x
-    :on_plate => hero.x + 140.0
-    else => @game().preview().map(flight => point_of(flight.arc.at(40)).x) else hero.x
-  }
-
-  Point(ahead + 70.0, hero.y)
-}
+fn Scene.pose(self) -> Pose { Pose(@game(), @arrival, @lag) }
 
 fn Scene.tick(edit self) {
   (before, spices) = (@game().place, @game().seasoning.size)
   @crossing.tick()
   if @game().seasoning.size > spices { @cues.push(:spice) }
   @note_move(before)
-  if @next_ride() is some(tray) { @outlook.extend(@crossing.survey, tray) }
+  @rig.look_ahead(@crossing)
   if @game().place is :in_wok { @path.clear() }
   if @game().place is :flying(_) { @leave_trace() }
-}
-
-// The tray that the morning glory is on, or is about to land on.
-fn Scene.next_ride(self) -> Int? {
-  match @game().place {
-    :riding(tray) => tray
-    :flying(flight) if flight.ending is :caught(tray) => tray
-    else => none
-  }
 }
 
 fn Scene.leave_trace(edit self) {
@@ -224,12 +145,8 @@ fn Scene.leave_trace(edit self) {
 fn Scene.note_move(edit self, before: Place) {
   if @game().place == before { return }
 
-  if @game().place is :flying(_) { @outlook = Outlook {} }
-  @arrival = @game().time
-  @landing_offset = match before {
-    :flying(flight) => point_of(flight.end().minus(@game().position()))
-    else => Point {}
-  }
+  if @game().place is :flying(_) { @rig.forget_ride() }
+  @arrival = Arrival.from(before, @game())
 
   match @game().place {
     :flying(_) => @cues.push(:leap)

@@ -230,7 +230,7 @@ type Move = aim(Toss) | go | go_on_gold | give_up | wait(frames: u8)
 fn Scene.show_frame(edit self, screen: Point) {
   @advance(0.1)
   @move_camera(0.1, screen)
-  expect @camera.scale > 0.0 and @camera.left().is_finite() and @camera.top().is_finite()
+  expect @camera().scale > 0.0 and @camera().left().is_finite() and @camera().top().is_finite()
 }
 
 // A panic in a frame would stop the street for good.

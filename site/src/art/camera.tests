@@ -1,4 +1,3 @@
-import ./point { point_of }
 import ../rules/helpers { likely_toss }
 import ../rules/menu { Order, evening_menu, recipe_for, whole_menu }
 import ../rules/space { pixels }
@@ -63,8 +62,8 @@ test "an upright phone shows both ends of the jump from the train to the plate" 
   var scene = after_a_second_on_the_train(screen), chances = 0
   for _ in 0..10 * frame_rate {
     if scene.game().preview() is some(flight) and flight.ending is :served {
-      expect scene.camera.shows(scene.hero_point(), hero_radius)
-      expect scene.camera.shows(point_of(flight.end()), hoop_radius)
+      expect scene.camera().shows(scene.hero_point(), hero_radius)
+      expect scene.camera().shows(point_of(flight.end()), hoop_radius)
       chances += 1
     }
 
@@ -80,7 +79,7 @@ test "an upright phone shows the morning glory all the way from the train to the
   scene.give_up()
   while scene.game().place is not :in_wok {
     show_frame(edit scene, screen)
-    expect scene.camera.shows(scene.hero_point(), hero_radius)
+    expect scene.camera().shows(scene.hero_point(), hero_radius)
   }
 }
 
@@ -88,9 +87,9 @@ test "an upright phone shows the morning glory all the way from the train to the
 data Viewer { scene: Scene, screen: Point, frames_riding: Int = 0 }
 
 fn Viewer.watch_frame(edit self) {
-  (last_camera, last_hero) = (@scene.camera, @scene.hero_point())
+  (last_camera, last_hero) = (@scene.camera(), @scene.hero_point())
   show_frame(edit @scene, @screen)
-  (game, camera) = (@scene.game(), @scene.camera)
+  (game, camera) = (@scene.game(), @scene.camera())
 
   // Once the street's opening sweep is over, the camera never cuts.
   if game.time > 200 {
@@ -185,11 +184,11 @@ test "a ride is drawn at one size, which is only smaller than usual if its gold 
     if viewer.scene.game().place is not :riding(_) or viewer.scene.crossing.is_stranded() { break }
 
     for _ in 0..3 * frame_rate { viewer.watch_frame() }
-    (settled, deadline) = (viewer.scene.camera.width(), viewer.scene.game().time + 960)
+    (settled, deadline) = (viewer.scene.camera().width(), viewer.scene.game().time + 960)
     var least = 0.0, most = 0.0
     while viewer.scene.game().time < deadline {
       viewer.watch_frame()
-      expect (viewer.scene.camera.width() - settled).abs() < 1.0
+      expect (viewer.scene.camera().width() - settled).abs() < 1.0
       if viewer.scene.crossing.prospect() == :golden
           and viewer.scene.game().preview() is some(flight) {
         distance = point_of(flight.end().minus(flight.arc.from)).x
@@ -207,7 +206,7 @@ test "in a window of 1280 by 720, the ride on the train isn't drawn any smaller"
   var scene = after_a_second_on_the_train(screen)
   for _ in 0..10 * frame_rate {
     // The chilli hangs at 768, and has 110 pixels of sky above it.
-    expect (scene.camera.height() - 878.0).abs() < 0.5
+    expect (scene.camera().height() - 878.0).abs() < 0.5
     show_frame(edit scene, screen)
   }
 }

@@ -18,7 +18,7 @@ pub fn draw_path(pen: Pen, scene: Scene, backdrop: Backdrop) {
   for footprint in scene.path {
     flash = max(1.0 - (scene.clock() - F64(footprint.time)) / flash_ticks, 0.0)
     for number in 0..(if flash > 0.0 { 6 } else { 1 }) {
-      tile = backdrop.tile_behind(near(footprint, number), scene.camera)
+      tile = backdrop.tile_behind(near(footprint, number), scene.camera())
       twinkle = (scene.clock() * 0.06 + scatter(footprint.time, number) * 40.0).sin()
       glow = if number == 0 { 0.92 + 0.08 * twinkle } else { flash * 0.85 }
       pen.faded(glow, () => draw_tile(pen.rimless(), tile, is_on_path: number == 0))

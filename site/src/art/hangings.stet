@@ -9,7 +9,7 @@ import ../scene { Scene }
 
 pub fn draw(pen: Pen, scene: Scene) {
   for lanterns in scene.game().street.lanterns {
-    draw_lanterns(pen, lanterns, scene.camera.top(), cord_color(scene.order()))
+    draw_lanterns(pen, lanterns, scene.camera().top(), cord_color(scene.order()))
   }
 
   for garnish in scene.game().street.garnishes {

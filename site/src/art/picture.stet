@@ -13,7 +13,7 @@ import ./strollers
 import ../scene { Scene }
 
 pub fn draw(context: CanvasRenderingContext2D, scene: Scene, backdrop: Backdrop) {
-  camera = scene.camera
+  camera = scene.camera()
   scale = camera.scale * F64(context.canvas.width) / camera.screen.x
   context.set_transform(scale, 0, 0, scale, -camera.left() * scale, -camera.top() * scale)
   context.line_cap = :round

@@ -74,7 +74,7 @@ fn Visit.paint(
 }
 
 fn Visit.color(self, place: Vector) -> TestColor {
-  camera = @scene.camera
+  camera = @scene.camera()
   (x, y) = (F64(place.x) / 100.0 - camera.left(), -F64(place.y) / 100.0 - camera.top())
 
   // This asks for a pixel's middle, since its corner may be rounded into the one next to it.
@@ -317,7 +317,7 @@ test "on a phone's dense screen, with the camera following, the dots still lead 
   var visit = Visit(:evening(:bus_stop_lane), recipe_for(:evening(:bus_stop_lane)).toss)
   visit.ride_until(:served)
   visit.paint(390, 800, pixel_ratio: 3.0)
-  expect visit.scene.camera.left() > 200.0
+  expect visit.scene.camera().left() > 200.0
   for dot in uncovered_dots(visit.preview()) { expect visit.color(dot) == gold }
   expect visit.color(Evening.bus_stop_lane.street.plate.plus(pixels(0, -8))) == cream
 }

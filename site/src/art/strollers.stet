@@ -20,7 +20,7 @@ pub fn draw(pen: Pen, scene: Scene) {
     walked = scene.clock() * (0.25 + 0.25 * scatter(number, 3))
     start = (F64(number) + scatter(number, 4)) / F64(strollers) * loop_length
     x = loop_start + (start + walked * heading).floor_mod(loop_length)
-    if (x - scene.camera.middle).abs() > scene.camera.width() / 2.0 + 20.0 { continue }
+    if (x - scene.camera().middle).abs() > scene.camera().width() / 2.0 + 20.0 { continue }
 
     is_overhead = scene.game().place is :flying(_) and (scene.hero_point().x - x).abs() < 200.0
     pen.at(Point(x, far_curb - leg_length * size), wide: size * heading, tall: size, () => {
