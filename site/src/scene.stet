@@ -1,39 +1,23 @@
-// A game as it's shown. This turns seconds into ticks, and keeps what only matters to the eye.
+// A crossing as it's seen and heard. The rules decide what happens, and this tells each of its
+// other parts when something has.
 import ./art/camera { Camera, Rig }
-import ./art/point { Point, point_of }
+import ./art/point { Point }
 import ./rules/crossing { Crossing }
 import ./rules/game { Game, Place }
 import ./rules/menu { Order }
-import ./rules/space { pixel, ticks_per_second }
 import ./rules/toss { Toss }
+import ./scene/cues { Cue, Cues }
+import ./scene/pace { Pace }
 import ./scene/pose { Arrival, Pose, tray_point }
-
-// How fast the street runs while a jump would lead nearer to the plate.
-const gentle_pace = 0.55
-
-const ticks_per_footprint = 3
-const ticks_per_chime = 12
-const longest_path = 240
-
-// Something to be heard. A glint's height is in pixels, so the tune rises and falls with the jump.
-pub type Cue = leap | glint(height: Int) | landing | spice | fall | supper
-
-pub data Footprint { point: Point, time: Int }
+import ./scene/trail { Trail }
 
 pub type Scene {
   pub readonly crossing: Crossing,
-
-  // How much of the next tick has gone by. Things are drawn that far on, so they move smoothly.
-  pub readonly lag: F64 = 0.0,
-  rig: Rig = Rig(),
-
-  // Where the morning glory has flown since it left the wok.
-  pub readonly path: List<Footprint> = [],
-
-  pace: F64 = 1.0,
-  cues: List<Cue> = [],
-
+  pub readonly pace: Pace = Pace(),
+  pub readonly trail: Trail = Trail(),
   arrival: Arrival = Arrival {},
+  rig: Rig = Rig(),
+  cues: Cues = Cues(),
 }
 
 pub fn Scene.new(order: Order) -> Scene { Scene { crossing: Crossing(order) } }
@@ -94,52 +78,35 @@ pub fn Scene.advance(edit self, seconds: F64) {
     }
   }
 
-  wanted_pace = if @game().place is :riding(_) and @crossing.prospect() == :golden {
-    gentle_pace
-  } else {
-    1.0
-  }
-
-  @pace += (wanted_pace - @pace) * min(seconds * 12.0, 1.0)
-  @lag += seconds * @pace * F64(ticks_per_second)
-  while @lag >= 1.0 {
-    @lag -= 1.0
-    @tick()
-  }
+  is_gentle = @game().place is :riding(_) and @crossing.prospect() == :golden
+  ticks_due = @pace.advance(seconds, is_gentle)
+  for _ in 0..ticks_due { @tick() }
 }
-
-// What has happened since this was last called.
-pub fn Scene.take_cues(edit self) -> List<Cue> { replace(edit @cues, []) }
 
 pub fn Scene.move_camera(edit self, seconds: F64, screen: Point, shows_all: Bool = false) {
   @rig.follow(@game(), @pose(), seconds, screen, shows_all)
 }
 
+// What has happened since this was last called.
+pub fn Scene.take_cues(edit self) -> List<Cue> { @cues.take_all() }
+
 // The time in ticks, for things that sway and flicker.
-pub fn Scene.clock(self) -> F64 { F64(@game().time) + @lag }
+pub fn Scene.clock(self) -> F64 { F64(@game().time) + @pace.lag }
 
-pub fn Scene.ticks_in_place(self) -> F64 { @arrival.age(@game(), @lag) }
+pub fn Scene.ticks_in_place(self) -> F64 { @arrival.age(@game(), @pace.lag) }
 pub fn Scene.hero_point(self) -> Point { @pose().point }
-pub fn Scene.tray_point(self, index: Int) -> Point { tray_point(@game(), index, @lag) }
+pub fn Scene.tray_point(self, index: Int) -> Point { tray_point(@game(), index, @pace.lag) }
 
-fn Scene.pose(self) -> Pose { Pose(@game(), @arrival, @lag) }
+fn Scene.pose(self) -> Pose { Pose(@game(), @arrival, @pace.lag) }
 
 fn Scene.tick(edit self) {
   (before, spices) = (@game().place, @game().seasoning.size)
   @crossing.tick()
-  if @game().seasoning.size > spices { @cues.push(:spice) }
+  if @game().seasoning.size > spices { @cues.note_spice() }
   @note_move(before)
   @rig.look_ahead(@crossing)
-  if @game().place is :in_wok { @path.clear() }
-  if @game().place is :flying(_) { @leave_trace() }
-}
-
-fn Scene.leave_trace(edit self) {
-  if @game().time % ticks_per_chime == 0 { @cues.push(:glint(@game().position().y / pixel)) }
-  if @game().time % ticks_per_footprint == 0 {
-    if @path.size == longest_path { @path.remove(0) }
-    @path.push(Footprint { point: point_of(@game().position()), time: @game().time })
-  }
+  @trail.note_tick(@game())
+  @cues.note_tick(@game())
 }
 
 fn Scene.note_move(edit self, before: Place) {
@@ -147,11 +114,5 @@ fn Scene.note_move(edit self, before: Place) {
 
   if @game().place is :flying(_) { @rig.forget_ride() }
   @arrival = Arrival.from(before, @game())
-
-  match @game().place {
-    :flying(_) => @cues.push(:leap)
-    :riding(_) | :in_wok => @cues.push(:landing)
-    :returning(_, _) => @cues.push(:fall)
-    :on_plate => @cues.push(:supper)
-  }
+  @cues.note_move(@game().place)
 }

@@ -2,6 +2,7 @@ import ./rules/crossing { Prospect }
 import ./rules/flight { Ending }
 import ./rules/helpers { likely_toss }
 import ./rules/menu { Evening, recipe_for, whole_menu }
+import ./rules/space { ticks_per_second }
 import ./rules/toss { Notch }
 import ./rules/traffic { cycle }
 
@@ -37,10 +38,11 @@ test "the glinting path follows the jump, and is gone once you're back in the wo
   scene.aim(Toss { reach: 1, height: 10 })
   scene.go()
   scene.advance(0.5)
-  expect scene.path.size == 10 and scene.path[9].point == Point(205.0, -335.0)
-  expect scene.hero_point() == scene.path[9].point
+  expect scene.trail.footprints.size == 10
+    and scene.trail.footprints[9].point == Point(205.0, -335.0)
+  expect scene.hero_point() == scene.trail.footprints[9].point
   scene.advance(3.0)
-  expect scene.game().place == :in_wok and scene.path.is_empty()
+  expect scene.game().place == :in_wok and scene.trail.footprints.is_empty()
 }
 
 test "after a fall, the steam carries the morning glory from the road to the wok without a skip" {

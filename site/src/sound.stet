@@ -1,7 +1,7 @@
 // A little wooden xylophone. Its scale has five notes, so whatever overlaps is in tune.
 import browser
 import storage
-import ./scene { Cue }
+import ./scene/cues { Cue }
 
 const lowest_pitch = 196.0
 const semitones = [0, 2, 4, 7, 9]

@@ -65,7 +65,7 @@ pub fn draw_tray(pen: Pen, carrier: Carrier, top: Point) {
 fn pose_of(scene: Scene, number: Int) -> Pose {
   tray = scene.game().street.trays[number]
   top = scene.tray_point(number)
-  facing = facing_of(tray, F64(tray.phase(scene.game().time)) + scene.lag)
+  facing = facing_of(tray, F64(tray.phase(scene.game().time)) + scene.pace.lag)
 
   // Traffic keeps to the left, so it heads right in the far lane. Passengers hold their trays
   // level.

@@ -3,7 +3,8 @@ import ./backdrop { Backdrop, tile_size }
 import ./enamel { berry, cream, gold, mint, plum, rgb }
 import ./pen { Pen }
 import ./point { Point, point_of, scatter }
-import ../scene { Footprint, Scene }
+import ../scene { Scene }
+import ../scene/trail { Footprint }
 
 const white = rgb(0xffffff)
 
@@ -15,7 +16,7 @@ const flash_ticks = 55.0
 const burst_ticks = 110.0
 
 pub fn draw_path(pen: Pen, scene: Scene, backdrop: Backdrop) {
-  for footprint in scene.path {
+  for footprint in scene.trail.footprints {
     flash = max(1.0 - (scene.clock() - F64(footprint.time)) / flash_ticks, 0.0)
     for number in 0..(if flash > 0.0 { 6 } else { 1 }) {
       tile = backdrop.tile_behind(near(footprint, number), scene.camera())

@@ -280,7 +280,7 @@ fn Visit.position(self) -> Vector {
   var next = copy @scene.game()
   next.tick()
   step = next.position().minus(@scene.game().position())
-  percent = (@scene.lag * 100.0).to_int_clamped(0, 100)
+  percent = (@scene.pace.lag * 100.0).to_int_clamped(0, 100)
   @scene.game().position().plus(Vector { x: step.x * percent / 100, y: step.y * percent / 100 })
 }
 
