@@ -90,16 +90,13 @@ fn is_served_with_every_spice(order: Order) -> Bool {
   game.place == :on_plate and Spice.all.all(spice => game.seasoning.has(spice))
 }
 
-fn is_served_for_sure(order: Order) -> Bool {
-  is_served_with_every_spice(order) and recipe_for(order).has_no_fluke(order.street())
+// A night order's recipe also has to get there with no fluke.
+fn is_crossed_by_its_recipe(order: Order) -> Bool {
+  is_served_with_every_spice(order)
+    and (order is :evening(_) or recipe_for(order).has_no_fluke(order.street()))
 }
 
-// The build plays every recipe to work these out.
-const servable = Evening.all.filter(evening => is_served_with_every_spice(:evening(evening)))
-const is_sure_at_night = night_menu.map(is_served_for_sure)
+// The build plays every recipe to work this out.
+const is_crossed = whole_menu.map(is_crossed_by_its_recipe)
 
-pub proof fn every_street_can_be_crossed(evening: Evening) { claim servable.has(evening) }
-
-pub proof fn every_night_order_can_be_crossed_with_no_fluke(number: Number) {
-  claim is_sure_at_night[number - 1]
-}
+pub proof fn every_street_can_be_crossed(order: Order) { claim is_crossed[place_of(order)] }
