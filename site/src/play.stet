@@ -2,7 +2,9 @@
 import storage
 import ./art/point { Point }
 import ./rules/menu { Order, recipe_for }
+import ./rules/next_street
 import ./rules/progress { Progress }
+import ./rules/saved_text
 import ./rules/toss { Toss }
 import ./scene { Scene }
 import ./sound
@@ -21,10 +23,10 @@ const serving_ticks = 50.0
 
 pub type Panel = streets | help
 
-live saved = storage.slot("progress", Progress {}, from_text: Progress.from_saved)
+live saved = storage.slot("progress", Progress {}, from_text: saved_text.parse)
 pub live progress = @saved.value
 
-pub var scene = Scene(@progress.first_waiting() else Order.evening(:bus_stop_lane))
+pub var scene = Scene(next_street.first_waiting(@progress) else Order.evening(:bus_stop_lane))
 pub var panel: Panel? = none
 pub var shows_all = false
 var press: Press? = none

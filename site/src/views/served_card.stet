@@ -4,6 +4,7 @@ import icons { Icon }
 import ../art/dish
 import ../play
 import ../rules/menu { Order }
+import ../rules/next_street
 import ../words
 
 // What this supper has finished.
@@ -21,7 +22,7 @@ table occasion_of(served: Order, next: Order?) -> Occasion {
 
 pub view ServedCard() {
   live order = play.scene.order()
-  live next = play.progress.next_after(@order)
+  live next = next_street.after(play.progress, @order)
   live occasion = occasion_of(@order, @next)
 
   <section class="served" aria-label="Served">
