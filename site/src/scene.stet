@@ -80,7 +80,13 @@ pub fn Scene.advance(edit self, seconds: F64) {
 
   is_gentle = @game().place is :riding(_) and @crossing.prospect() == :golden
   ticks_due = @pace.advance(seconds, is_gentle)
-  for _ in 0..ticks_due { @tick() }
+  for _ in 0..ticks_due {
+    invariant if old @game().place is :in_wok | :riding(_) | :on_plate {
+      @game().place == old @game().place
+    }
+
+    @tick()
+  }
 }
 
 pub fn Scene.move_camera(edit self, seconds: F64, screen: Point, shows_all: Bool = false) {
