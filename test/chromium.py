@@ -1,14 +1,18 @@
 """Opens the built site in Chromium and drives it through DevTools, for what a page test can't do."""
+import concurrent.futures
 import contextlib
 import functools
 import http.server
 import json
 import os
+import pathlib
 import signal
 import subprocess
 import tempfile
 import threading
 import time
+
+HERE = pathlib.Path(__file__).resolve().parent
 
 
 class QuietHandler(http.server.SimpleHTTPRequestHandler):
@@ -22,6 +26,8 @@ class Tab:
         self.unread = b""
         self.target = self.call("Target.createTarget", url="about:blank")["targetId"]
         self.session = self.call("Target.attachToTarget", targetId=self.target, flatten=True)["sessionId"]
+        self.call("Page.enable")
+        self.run_before_each_page((HERE / "player.js").read_text())
 
     def send(self, method, **params):
         self.calls += 1
@@ -46,6 +52,9 @@ class Tab:
         reply = self.call("Runtime.evaluate", expression=script, awaitPromise=True, returnByValue=True)
         assert "exceptionDetails" not in reply, reply
         return reply["result"].get("value")
+
+    def run_before_each_page(self, script):
+        self.call("Page.addScriptToEvaluateOnNewDocument", source=script)
 
     def wait_for(self, condition):
         deadline = time.monotonic() + 90
@@ -93,3 +102,9 @@ def open_tab(*flags):
                 yield Tab(browser, f"http://127.0.0.1:{server.server_port}/")
             finally:
                 os.killpg(browser.pid, signal.SIGKILL)
+
+
+def side_by_side(*checks):
+    """Runs checks that each open their own tab, and raises the first one's failure."""
+    with concurrent.futures.ThreadPoolExecutor() as pool:
+        list(pool.map(lambda check: check(), checks))

@@ -3,43 +3,27 @@
 
 A page test can't set the browser's font size.
 """
-import concurrent.futures
 import json
-import pathlib
 import random
 import re
 
-from chromium import open_tab
+from chromium import HERE, open_tab, side_by_side
 
-JUDGE = pathlib.Path(__file__).with_name("layout.js").read_text()
-
-# The street only moves when it's played, so that its longest words stay while they're measured.
-PLAYER = """
-let now = 0, waiting = [];
-window.requestAnimationFrame = callback => waiting.push(callback);
-window.says = words => document.querySelector("main").innerText.includes(words);
-window.play_until = async (words, goes_on_gold) => {
-  while (!says(words)) {
-    if (now > 600000) throw Error(`the page never said ${words}`);
-    if (goes_on_gold) document.querySelector(".go.ready")?.click();
-    now += 100;
-    for (const callback of waiting.splice(0)) callback(now);
-    await new Promise(done => setTimeout(done));
-  }
-};
-"""
+JUDGE = (HERE / "layout.js").read_text()
 
 EVENING = "bus_stop_lane bakers_hoist bell_alley rush_hour lantern_market skytrain_road builders_yard grand_parade"
 ALL_SERVED = {key: 3 for key in EVENING.split() + [f"night_{number}" for number in range(1, 101)]}
 
-REPORTED = [(1000, 700), (1024, 700), (1200, 700), (800, 390), (480, 320), (320, 480)]
+# Larger text has least room in these: the first three are just wide enough for a dock of one row at
+# font size 16, and the rest are phones.
+TIGHT = [(1000, 700), (1024, 700), (1200, 700), (800, 390), (480, 320), (320, 480)]
 
 # The page tests use these too.
-SIZES = json.loads(pathlib.Path(__file__).with_name("windows.json").read_text())
+SIZES = json.loads((HERE / "windows.json").read_text())
 
 draw = random.Random(1)
 WINDOWS = [(width, height) for width in SIZES["widths"] for height in SIZES["heights"]]
-WINDOWS += REPORTED + [(draw.randint(320, 1600), draw.randint(320, 1000)) for _ in range(30)]
+WINDOWS += TIGHT + [(draw.randint(320, 1600), draw.randint(320, 1000)) for _ in range(30)]
 WINDOWS = [window for window in WINDOWS if max(window) >= 480]
 ROOMY = (1920, 1080)
 
@@ -66,7 +50,7 @@ def check_every_window(tab, scene, windows=WINDOWS):
     has_touch = tab.run("matchMedia('(pointer: coarse)').matches")
     for index, window in enumerate(windows + [ROOMY]):
         tab.resize(*window)
-        for size in [16, 20 if window in REPORTED else 17 + index % 7, 24]:
+        for size in [16, 20 if window in TIGHT else 17 + index % 7, 24]:
             found, sizes = judge(tab, size)
             if size == 16:
                 usual = sizes
@@ -84,13 +68,6 @@ def choose(tab, street):
 
 
 def check_every_scene(tab):
-    tab.call("Page.enable")
-    tab.call("Page.addScriptToEvaluateOnNewDocument",
-             source=f"{PLAYER} localStorage.progress = {json.dumps({'spices': ALL_SERVED})!r}")
-    tab.resize(480, 320)
-    tab.visit()
-    tab.run(JUDGE)
-
     choose(tab, "bell_alley")
     tab.run("play_until('no sure way across')")
     check_every_window(tab, "the warning and the longest hint")
@@ -116,24 +93,34 @@ def check_every_scene(tab):
     check_every_window(tab, "the tallest card")
 
     tab.click("[aria-label=Streets]")
-    check_every_window(tab, "the list", REPORTED)
+    check_every_window(tab, "the list", TIGHT)
     tab.click(".streets footer button")
-    check_every_window(tab, "the panel for carrying suppers", REPORTED)
+    check_every_window(tab, "the panel for carrying suppers", TIGHT)
     tab.click(".carry footer button")
     tab.click("[aria-label='How to play']")
-    check_every_window(tab, "the help", REPORTED)
+    check_every_window(tab, "the help", TIGHT)
 
 
 def check_device(has_touch):
     with open_tab() as tab:
         tab.call("Emulation.setTouchEmulationEnabled", enabled=has_touch)
+
+        # The street stands still unless it's played, so its longest words stay while they're measured.
+        tab.run_before_each_page("take_over_frames()")
+        tab.run_before_each_page(f"localStorage.progress = {json.dumps({'spices': ALL_SERVED})!r}")
+        tab.resize(480, 320)
+        tab.visit()
+        tab.run(JUDGE)
+
+        # This only measures, and a page that can't be seen is quicker to paint.
+        tab.run("document.documentElement.style.opacity = 0")
         check_every_scene(tab)
         assert tab.run("matchMedia('(pointer: coarse)').matches") == has_touch
 
 
 def check_windows_cover_the_styles():
     """windows.json has to have each side of every size in a media query, at font sizes 16 and 24."""
-    styles = (pathlib.Path(__file__).parent.parent / "site/style.css").read_text()
+    styles = (HERE.parent / "site/style.css").read_text()
     conditions = re.findall(r"\([^()]*\)", " ".join(re.findall(r"@media[^{]*", styles)))
     edges = {("widths" if "width" in condition else "heights", round(float(number) * pixels))
              for condition in conditions
@@ -158,9 +145,7 @@ def check_street_heights():
 
 
 check_windows_cover_the_styles()
-check_street_heights()
-with concurrent.futures.ThreadPoolExecutor() as pool:
-    list(pool.map(check_device, [False, True]))
+side_by_side(check_street_heights, lambda: check_device(False), lambda: check_device(True))
 
 if faults:
     raise SystemExit("\n".join(faults[:40]) + f"\n{len(faults)} faults in all")
